@@ -1,0 +1,3 @@
+// Grows nonrepeating tilings from rules that cut each tile into smaller ones.
+
+pub module
