@@ -4,20 +4,22 @@
 // of a full turn. That covers the corners of every regular polygon, and so the golden ratio and
 // every square root of a whole number. (In other words, it's an element of a cyclotomic field.)
 
+part coordinates
+
+import big { Integer }
+import math { tau }
+
+import ./cosine
 import ./whole { Whole }
 
 pub type Positive = Int where it >= 1
 
 // A step of `length / denominator`, in the direction `heading / headings` of a turn.
-internal data Step { heading: Int, length: Whole }
+data Step { heading: Int, length: Whole }
 
 // Each point has only one form, so `==` compares values: the steps are sorted by heading, none has
 // length 0 or a redundant heading (see `remove_redundant`), and both fractions are in lowest terms.
-pub type Point {
-  internal headings: Positive,
-  internal steps: List<Step>,
-  internal denominator: Whole,
-}
+pub type Point { headings: Positive, steps: List<Step>, denominator: Whole }
 
 pub Point is Equal
 
@@ -150,7 +152,7 @@ fn Point.plus_multiple(self, other: Point, multiple: Whole) -> Point {
 }
 
 // Makes a point from one length for each of `lengths.size` evenly spaced headings.
-internal fn from_lengths(take lengths: List<Whole>, take denominator: Whole) -> Point {
+fn from_lengths(take lengths: List<Whole>, take denominator: Whole) -> Point {
   var rest = lengths.size
   for prime in 2..=lengths.size {
     if rest == 1 { break }

@@ -51,3 +51,51 @@ test "a point prints its exact value" {
   expect "{Point.at(1, 3, over: 2)}" == "(1 + 3 turn(1/4))/2"
   expect "{Point.at(-2, -1)}" == "-2 - 1 turn(1/4)"
 }
+
+test "coordinates agree with floats" (sample: Sample) {
+  var x = 0.0, y = 0.0
+  for heading, length in sample.lengths {
+    angle = tau * F64(heading) / F64(sample.headings)
+    x += F64(length) * angle.cos() / F64(sample.divisor)
+    y += F64(length) * angle.sin() / F64(sample.divisor)
+  }
+
+  point = sample.point()
+  expect (point.x() - x).abs() < 1.0e-10 and (point.y() - y).abs() < 1.0e-10
+  expect F64(point.x_sign()) * x == x.abs() or x.abs() < 1.0e-10
+  expect F64(point.y_sign()) * y == y.abs() or y.abs() < 1.0e-10
+}
+
+test "a coordinate of zero is recognized" {
+  golden = Point.turn(1, 10).plus(Point.turn(-1, 10))
+  upright = golden.times(Point.at(0, -1))
+  expect golden.y_sign() == 0 and golden.y() == 0.0 and golden.x_sign() == 1
+  expect upright.x_sign() == 0 and upright.x() == 0.0 and upright.y_sign() == -1
+  expect Point.zero().x_sign() == 0
+}
+
+// These powers are tiny differences between huge Fibonacci numbers, and alternate in sign.
+test "signs and sizes are right where floats would cancel out" {
+  base = Point.turn(3, 10).plus(Point.turn(-3, 10))  // This is 1 minus the golden ratio.
+  var power = Point.at(1, 0)
+  for exponent in 1..=1200 {
+    power = power.times(base)
+    if exponent > 100 and exponent % 300 > 1 { continue }
+    expect power.x_sign() == if exponent % 2 == 0 { 1 } else { -1 }
+    expect power.times(Point.at(0, 1)).y_sign() == power.x_sign()
+    expect (power.x() / ((1.0 - 5.0.sqrt()) / 2.0).powi(exponent) - 1.0).abs() < 1.0e-11
+  }
+}
+
+test "a float becomes exactly that point" (x: F64, y: F64) {
+  point = Point.from_floats(x, y)
+  expect (point is not none) == (x.is_finite() and y.is_finite())
+  if point is some(found) { expect found.x() == x and found.y() == y }
+}
+
+test "the extreme floats are exact too" {
+  expect Point.from_floats(0.75, -2.0) == Point.at(3, -8, over: 4)
+  extreme = Point.from_floats(F64.max_value(), 5.0e-324) else panic("both are finite")
+  expect extreme.x() == F64.max_value() and extreme.y() == 5.0e-324
+  expect extreme.scaled(-2).x() == -F64.infinity()
+}
