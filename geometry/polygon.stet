@@ -1,0 +1,77 @@
+// Exact questions about polygons, which are lists of corners in either direction.
+
+import ../exact/point { Point }
+
+// Returns the corner at the far end of the edge that starts at corner `edge`.
+pub fn edge_end(corners: [Point], edge: Size) -> read Point { corners[(edge + 1) % corners.size] }
+
+// Returns 1 if the point is left of the line from `start` to `end`, -1 if it's right, or 0 if it's
+// on the line.
+pub fn side(start: Point, end: Point, point: Point) -> Int {
+  end.minus(start).mirrored().times(point.minus(start)).y_sign()
+}
+
+// Returns the area as a point on the x axis. It's negative if the corners go clockwise.
+pub fn signed_area(corners: [Point]) -> Point {
+  var sum = Point.zero()
+  for edge, start in corners {
+    sum = sum.plus(start.mirrored().times(edge_end(corners, edge)))
+  }
+
+  // By the shoelace formula, the area is half of the sum's y coordinate.
+  sum.minus(sum.mirrored()).times(Point.at(0, -1, over: 4))
+}
+
+pub fn area(corners: [Point]) -> Point {
+  signed = signed_area(corners)
+  signed.scaled(signed.x_sign())
+}
+
+// Whether the outline encloses one region, and never touches itself. A straight corner is allowed.
+pub fn is_simple(corners: [Point]) -> Bool {
+  if corners.size < 3 or Set.of(corners).size < corners.size { return false }
+  for edge, start in corners {
+    end = edge_end(corners, edge)
+    for other, corner in corners {
+      if corner != start and corner != end and is_between(start, end, corner) { return false }
+      if other < edge and cross(start, end, corner, edge_end(corners, other)) { return false }
+    }
+  }
+
+  true
+}
+
+// Whether a point is inside a simple polygon. The point mustn't be on the outline.
+pub fn encloses(corners: [Point], point: Point) -> Bool {
+  is_above = corners.map(corner => corner.minus(point).y_sign() > 0)
+  var is_inside = false
+  for edge, start in corners {
+    rises = is_above[(edge + 1) % corners.size]
+    if is_above[edge] != rises and (side(start, edge_end(corners, edge), point) > 0) == rises {
+      is_inside = not is_inside
+    }
+  }
+
+  is_inside
+}
+
+// Whether two outlines have a point in common, given that they don't cross.
+pub fn outlines_meet(first: [Point], second: [Point]) -> Bool {
+  first.any(corner => is_on_outline(second, corner))
+    or second.any(corner => is_on_outline(first, corner))
+}
+
+fn is_on_outline(corners: [Point], point: Point) -> Bool {
+  corners.size.any_below(edge => is_between(corners[edge], edge_end(corners, edge), point))
+}
+
+// Whether the point is on the segment, which includes its ends.
+fn is_between(start: Point, end: Point, point: Point) -> Bool {
+  product = start.minus(point).mirrored().times(end.minus(point))
+  product.y_sign() == 0 and product.x_sign() <= 0
+}
+
+// Whether the segment from a to b and the one from c to d pass through each other.
+fn cross(a: Point, b: Point, c: Point, d: Point) -> Bool {
+  side(a, b, c) * side(a, b, d) < 0 and side(c, d, a) * side(c, d, b) < 0
+}

@@ -1,0 +1,41 @@
+import ./grid { box, ell, outline }
+
+test "areas are exact, in either direction" {
+  expect signed_area(ell()) == Point.at(12, 0)
+  expect signed_area(ell().reversed()) == Point.at(-12, 0)
+  expect area(ell().reversed()) == Point.at(12, 0)
+  expect area(List.filled_by(12, corner => Point.turn(corner, 12))) == Point.at(3, 0)
+}
+
+test "a simple outline may be concave, or have a straight corner" {
+  expect is_simple(ell()) and is_simple(ell().reversed())
+  expect is_simple(outline([(0, 0), (1, 0), (2, 0), (0, 1)]))
+}
+
+test "an outline that touches itself or encloses nothing isn't simple" {
+  expect not is_simple([])
+  expect not is_simple(outline([(0, 0), (1, 0)]))
+  expect not is_simple(outline([(0, 0), (1, 0), (2, 0)]))
+  expect not is_simple(outline([(0, 0), (1, 0), (0, 1), (0, 0)]))
+  expect not is_simple(outline([(0, 0), (2, 2), (2, 0), (0, 2)]))
+  expect not is_simple(outline([(0, 0), (4, 0), (4, 2), (2, 0), (0, 2)]))
+  expect not is_simple(outline([(0, 0), (4, 0), (2, 0), (0, 2)]))
+}
+
+test "points are placed inside or outside, even when level with a corner" {
+  corners = each(ell(), ell().reversed())
+  for x in -1..=5 by 2 {
+    for y in [-1, 1, 3, 5] {
+      expect encloses(corners, Point.at(x, y)) == (min(x, y) == 1 and max(x, y) < 4)
+    }
+  }
+
+  expect encloses(corners, Point.at(1, 2))
+  expect not encloses(corners, Point.at(-1, 2)) and not encloses(corners, Point.at(-1, 0))
+}
+
+test "outlines meet at a corner of either one" {
+  expect outlines_meet(ell(), box(0, 1, 1, 2))
+  expect outlines_meet(ell(), outline([(3, 1), (1, 3), (1, 1)]))
+  expect not outlines_meet(ell(), box(1, 1, 2, 2, over: 2))
+}
