@@ -1,0 +1,43 @@
+import ./grid { ell, outline }
+
+test "a window's sides have to be finite and in order" {
+  expect Window.new(0.0, 0.0, F64.infinity(), 1.0) fails :not_finite
+  expect Window.new(0.0 / 0.0, 0.0, 1.0, 1.0) fails :not_finite
+  expect Window.new(1.0, 0.0, 0.0, 1.0) fails :inside_out
+  expect Window.new(0.0, 1.0, 1.0, 0.0) fails :inside_out
+  expect Window.new(0.5, 1.0, 0.5, 1.0).upper_right == Point.at(1, 2, over: 2)
+}
+
+test "a window fits exactly around points" {
+  expect Window.around(outline([(1, 5), (-2, 0), (3, 1), (0, -4)])) == Window.new(-2, -4, 3, 5)
+  expect Window.around([Point.turn(1, 5)]).lower_left == Point.turn(1, 5)
+}
+
+type Coordinate = Int where -2 <= it <= 10
+
+test "contact with an L agrees with its two rectangles" (xs: [Coordinate; 2], ys: [Coordinate; 2]) {
+  window = Window.around(outline([(xs[0], ys[0]), (xs[1], ys[1])], over: 2))
+  (left, right) = (min(xs[0], xs[1]), max(xs[0], xs[1]))
+  (bottom, top) = (min(ys[0], ys[1]), max(ys[0], ys[1]))
+  expected: Contact = if max(left, bottom) <= 0 and min(right, top) >= 8 {
+    :within
+  } else if min(left, bottom) > 0 and max(right, top) < 8 and min(right, top) < 4 {
+    :surrounding
+  } else if min(right, top) >= 0 and max(left, bottom) <= 8 and min(left, bottom) <= 4 {
+    :partial
+  } else {
+    :apart
+  }
+
+  expect contact(window, ell()) == expected
+}
+
+test "a slanted edge that only grazes a corner touches the window" {
+  window = Window.new(-1, -1, 1, 1)
+  quarter = Point.turn(each(0..4), 4)
+  grazing = outline([(-2, 4), (4, -2), (4, 4)]).map(corner => corner.times(quarter))
+  nudge = Point.at(1, 1, over: Int.max_value()).times(quarter)
+  expect contact(window, grazing) == :partial
+  expect contact(window, grazing.map(corner => corner.plus(nudge))) == :apart
+  expect contact(Window.new(-4, -4, 4, 4), grazing) == :within
+}
