@@ -11,6 +11,7 @@ pub type Refusal =
   | not_a_copy(Text, Size)
   | mixed_scales(Text, Size)
   | not_smaller
+  | bad_fit(Text)
 
 pub Refusal is Shown {
   fn text(self) -> Text {
@@ -29,6 +30,7 @@ pub Refusal is Shown {
       :mixed_scales(name, child) =>
         "child {child} of '{name}' is shrunk by a different factor from the rule's first child"
       :not_smaller => "the children have to be smaller than the shapes that they copy"
+      :bad_fit(name) => "the children of '{name}' overlap or stick out of it"
     }
   }
 }

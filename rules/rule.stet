@@ -1,6 +1,7 @@
 // How shapes divide into smaller copies, and the checks that a description has to pass.
 
 import ../exact/point { Point }
+import ../geometry/edges
 import ../geometry/placement { Placement }
 import ../geometry/polygon
 import ./refusal { Refusal }
@@ -33,6 +34,7 @@ pub fn Rule.new(shapes: [Shape]) -> Rule fails Refusal {
   for shape in shapes { check_areas(shape) }
   cuts = shapes.map(shape => cut(shape, shapes, indexes))
   check_scales(shapes, cuts)
+  for shape in shapes { check_fit(shape) }
   Rule { shapes, cuts }
 }
 
@@ -83,4 +85,11 @@ fn check_scales(shapes: [Shape], cuts: [List<Piece>]) fails Refusal {
   }
 
   if scale.minus(Point.at(1, 0)).x_sign() >= 0 { fail :not_smaller }
+}
+
+// The right total area isn't enough, since an overlap can make up for a gap.
+fn check_fit(shape: Shape) fails Refusal {
+  if not edges.fill_exactly(shape.children.map(child => child.corners), shape.corners) {
+    fail :bad_fit(shape.name)
+  }
 }

@@ -57,6 +57,11 @@ test "children have to be copies, all shrunk alike" {
   expect Rule.new([square([(0, 0, 12)])]) fails :not_smaller
 }
 
+test "children with the right area may not overlap or stick out" {
+  misplaced = each((0, 0, 6), (5, 6, 6), (7, 6, 6), (100, 100, 6))
+  expect Rule.new([square([(0, 0, 6), (6, 0, 6), (0, 6, 6), misplaced])]) fails :bad_fit("square")
+}
+
 test "a refusal says how much area is missing" {
   refusal = Refusal.areas_differ("square", Point.at(-3, 0, over: 2))
   expect "{refusal}" == "the children of 'square' have 1.5 less area than it has"
