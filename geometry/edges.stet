@@ -21,7 +21,7 @@ fn trace_outline(edit balance: Map<(Point, Point), Int>, corners: [Point], way: 
     end = polygon.edge_end(corners, edge)
     slope = slope_of(end.minus(start))
     balance.get_or_insert((slope, start), 0) += weight
-    balance.get_or_insert((slope, end), 0) -= weight
+    balance.get_or_insert((slope, copy end), 0) -= weight
   }
 }
 

@@ -1,0 +1,110 @@
+// Fixes one tiling of the whole plane for a rule.
+//
+// One tile lies just where its shape was drawn. It and its ancestors are the central pieces. They
+// repeat a cycle of parents, chosen so that a central piece lies strictly inside the one that's a
+// cycle above it. So they spread in every direction, and any window is inside one of them.
+//
+// Every address depends on the cycle, so choosing another would spoil the ones that users saved.
+
+import ../geometry/placement { Placement }
+import ../geometry/polygon
+import ../rules/rule { Piece, Rule }
+import ./address { Address }
+
+// Says that a piece is child number `child` of the shape `parent`.
+data Link { parent: Size, child: Size }
+
+// The cycle starts with the central tile's own link, and goes up from there.
+pub type Center { cycle: List<Link> } where cycle.size > 0
+
+// A piece, and the links that lead down to it.
+data Descendant { piece: Piece, links: List<Link> }
+
+// Steps from each shape to an inner descendant, until it comes to a shape for the second time.
+pub fn Center.new(rule: Rule) -> Center {
+  var links = List<Link>(), reached_at = Map<Size, Size>(), shape: Size = 0
+  loop {
+    if reached_at.get(shape) is some(start) { return Center { cycle: links[start..].reversed() } }
+    reached_at[shape] = links.size
+    inner = inner_descendant(rule, shape)
+    links.extend(inner.links)
+    shape = inner.piece.shape
+  }
+}
+
+// Finds the first descendant that's clear of the shape's outline. There is one, since descendants
+// fill the shape and get as small as you like.
+fn inner_descendant(rule: Rule, shape: Size) -> Descendant {
+  var queue = Deque<Descendant>()
+  var next = Descendant { piece: Piece { shape, placement: Placement.in_place() }, links: [] }
+  while polygon.outlines_meet(rule.shapes[shape].corners, rule.corners(next.piece)) {
+    for child, piece in rule.children(next.piece) {
+      queue.push_back(Descendant {
+        piece,
+        links: next.links + [Link { parent: next.piece.shape, child }],
+      })
+    }
+
+    next = queue.pop_front() else panic("every shape has a child")
+  }
+
+  next
+}
+
+pub fn Center.tile(self, rule: Rule) -> Piece {
+  link = @cycle[0]
+  Piece { shape: rule.cuts[link.parent][link.child].shape, placement: Placement.in_place() }
+}
+
+// Returns the parent of `piece`, which is the central piece at `level`.
+pub fn Center.parent(self, rule: Rule, piece: Piece, level: Size) -> Piece {
+  link = @cycle[level % @cycle.size]
+  outward = rule.cuts[link.parent][link.child].placement.inverse()
+  Piece { shape: link.parent, placement: piece.placement.after(outward) }
+}
+
+// Returns which child of its parent the central piece at `level` is.
+pub fn Center.child_number(self, level: Int) -> Size { @cycle[level.floor_mod(@cycle.size)].child }
+
+// Returns the address of the piece at `level` that `path` leads to from a central piece. It leaves
+// out the first steps, for as long as they only lead to a smaller central piece.
+pub fn Center.address(self, level: Size, path: [Size]) -> Address {
+  claim result.level == level and result.path == @shortened(level, path)
+
+  var skipped = 0
+  while skipped < path.size and path[skipped] == @child_number(level + path.size - skipped - 1) {
+    invariant skipped <= path.size
+    invariant @shortened(level, path[skipped..]) == @shortened(level, path)
+
+    skipped += 1
+  }
+
+  Address { level, path: path[skipped..] }
+}
+
+spec fn Center.shortened(self, level: Size, path: [Size]) -> [Size] {
+  if path.size > 0 and path[0] == @cycle[(level + path.size - 1) % @cycle.size].child {
+    @shortened(level, path[1..])
+  } else {
+    path
+  }
+}
+
+// A larger window starts from a larger central piece, and still gives a tile the same address.
+pub proof fn address_ignores_start(center: Center, level: Size, path: [Size], longer: [Size]) {
+  require longer.size >= path.size and longer[longer.size - path.size..] == path
+  require every i in 0..longer.size - path.size {
+    longer[i] == center.child_number(level + longer.size - i - 1)
+  }
+
+  claim center.address(level, longer) == center.address(level, path)
+
+  if longer.size > path.size { address_ignores_start(center, level, path, longer[1..]) }
+}
+
+// Two pieces that were reached from the same central piece never share an address.
+pub proof fn addresses_differ(center: Center, level: Size, first: [Size], second: [Size]) {
+  require first.size == second.size and first != second
+
+  claim center.address(level, first) != center.address(level, second)
+}

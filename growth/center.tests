@@ -1,0 +1,41 @@
+import ../exact/point { Point }
+import ../geometry/grid { box }
+import ../rules/built_in
+import ../rules/rule { Child, Shape }
+
+fn square(name: Str, child_shape: Str) -> Shape {
+  children = [(0, 0), (1, 0), (0, 1), (1, 1)].map(((x, y)) => Child {
+    shape: child_shape,
+    corners: box(x, y, x + 1, y + 1, over: 2),
+  })
+
+  Shape { name, corners: box(0, 0, 1, 1), children }
+}
+
+test "each central piece is a child of the next, and they spread in every direction" {
+  rule = Rule.new(each(built_in.chair(), [square("a", "b"), square("b", "c"), square("c", "a")]))
+  center = Center.new(rule)
+  var piece = center.tile(rule)
+  for level in 0..24 {
+    parent = center.parent(rule, piece, level)
+    expect rule.children(parent)[center.child_number(level)] == piece
+    piece = parent
+  }
+
+  for heading in 0..12 {
+    expect polygon.encloses(rule.corners(piece), Point.turn(heading, 12).scaled(1000))
+  }
+}
+
+test "a shape that's nobody's child can't be central" {
+  rule = Rule.new([square("seed", "plain"), square("plain", "plain")])
+  expect Center.new(rule).tile(rule).shape == 1
+}
+
+test "an address starts where its path leaves the central pieces" {
+  center = Center { cycle: [Link { parent: 0, child: 3 }, Link { parent: 0, child: 1 }] }
+  expect center.address(0, [3, 1, 3]).path == []
+  expect center.address(0, [1, 3, 2, 3]).path == [2, 3]
+  expect center.address(1, [1, 3, 2]).path == [2]
+  expect center.address(0, [1, 1, 3]).path == [1, 1, 3]
+}
