@@ -1,3 +1,56 @@
 // Grows nonrepeating tilings from rules that cut each tile into smaller ones.
+//
+// A Tiling covers the whole plane and never changes. Ask it for the tiles that touch a Window.
 
 pub module
+
+import ./exact/point
+import ./geometry/window as windows
+import ./growth/address as addresses
+import ./growth/hierarchy { Found, Hierarchy }
+import ./rules/built_in
+import ./rules/refusal
+import ./rules/rule { Rule }
+
+pub type Positive = point.Positive
+
+pub type Point = point.Point
+pub type Window = windows.Window
+pub type WindowError = windows.WindowError
+pub type Address = addresses.Address
+pub type Shape = rule.Shape
+pub type Child = rule.Child
+pub type Refusal = refusal.Refusal
+
+pub type Tiling { hierarchy: Hierarchy }
+
+// The corners are in the same order as its shape's, so `corners[0]` is always the same corner of a
+// chair. If the tile is mirrored, they go round the other way.
+pub data Tile { address: Address, shape: Text, is_mirrored: Bool, corners: List<Point> }
+
+// The tiles that touch a window.
+pub type Patch { pub readonly tiles: List<Tile> }
+
+// Returns the tiling whose only shape is "chair", an L of three unit squares.
+pub fn chair() -> Tiling { from_built_in(built_in.chair()) }
+
+// Makes a tiling from your own shapes. Its tiles are the size that the shapes are drawn at.
+pub fn custom(shapes: [Shape]) -> Tiling fails Refusal {
+  Tiling { hierarchy: Hierarchy.new(Rule.new(shapes)) }
+}
+
+fn from_built_in(shapes: [Shape]) -> Tiling {
+  custom(shapes) catch reason { panic("a built-in rule was refused: {reason}") }
+}
+
+// Returns every tile that touches the window, even if only at a point.
+pub fn Tiling.patch(self, window: Window) -> Patch {
+  var tiles = List<Tile>()
+  for piece in take @hierarchy.pieces_touching(window) { tiles.push(@to_tile(piece)) }
+  Patch { tiles }
+}
+
+fn Tiling.to_tile(self, take piece: Found) -> Tile {
+  Found { address, shape, is_mirrored, corners } = take piece
+  Tile { address, shape: @hierarchy.rule.shapes[shape].name, is_mirrored, corners }
+}

@@ -1,0 +1,55 @@
+// Slow, plain geometry in floats, written from the spec's words. It shares no code with the
+// package. In small windows near the origin, things either touch or are much further apart than
+// `tolerance`.
+
+import tilings { Tile, Window }
+
+const tolerance = 1.0e-9
+
+data Spot { x: F64, y: F64 }
+Spot is vector
+
+fn outline(tile: Tile) -> List<Spot> { tile.corners.map(c => Spot { x: c.x(), y: c.y() }) }
+
+fn cross(a: Spot, b: Spot) -> F64 { a.x * b.y - a.y * b.x }
+
+// Returns what's left of the tile inside the window, once that's been widened by `margin`.
+fn clip(tile: Tile, window: Window, margin: F64) -> List<Spot> {
+  var kept = outline(tile)
+  kept = keep_where(kept, spot => spot.x - window.lower_left.x() + margin)
+  kept = keep_where(kept, spot => spot.y - window.lower_left.y() + margin)
+  kept = keep_where(kept, spot => window.upper_right.x() - spot.x + margin)
+  keep_where(kept, spot => window.upper_right.y() - spot.y + margin)
+}
+
+fn keep_where(spots: [Spot], depth: fn(Spot) -> F64) -> List<Spot> {
+  var kept = List<Spot>()
+  for i, a in spots {
+    b = spots[(i + 1) % spots.size]
+    (from, to) = (depth(a), depth(b))
+    if from >= 0.0 { kept.push(a) }
+    if (from >= 0.0) != (to >= 0.0) { kept.push(a + (b - a) * (from / (from - to))) }
+  }
+
+  kept
+}
+
+fn area(spots: [Spot]) -> F64 {
+  var sum = 0.0
+  for i, a in spots {
+    sum += cross(a - spots[0], spots[(i + 1) % spots.size] - spots[0])
+  }
+
+  sum.abs() / 2.0
+}
+
+pub fn touches(tile: Tile, window: Window) -> Bool { area(clip(tile, window, 1.0e-6)) > 1.0e-13 }
+
+// Whether the parts of the tiles that are inside the window add up to its area.
+pub fn cover(tiles: [Tile], window: Window) -> Bool {
+  var total = 0.0
+  for tile in tiles { total += area(clip(tile, window, 0.0)) }
+  width = window.upper_right.x() - window.lower_left.x()
+  height = window.upper_right.y() - window.lower_left.y()
+  (total - width * height).abs() < tolerance
+}
