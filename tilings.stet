@@ -5,6 +5,7 @@
 pub module
 
 import ./exact/point
+import ./geometry/neighbors { are_mutual, neighbor_lists }
 import ./geometry/window as windows
 import ./growth/address as addresses
 import ./growth/hierarchy { Found, Hierarchy }
@@ -28,8 +29,10 @@ pub type Tiling { hierarchy: Hierarchy }
 // chair. If the tile is mirrored, they go round the other way.
 pub data Tile { address: Address, shape: Text, is_mirrored: Bool, corners: List<Point> }
 
-// The tiles that touch a window.
-pub type Patch { pub readonly tiles: List<Tile> }
+// The tiles that touch a window. `neighbors[i]` has the position in `tiles` of each one that shares
+// a stretch of edge with `tiles[i]`.
+pub type Patch { pub readonly tiles: List<Tile>, pub readonly neighbors: List<List<Size>> }
+  claim @neighbors.size == @tiles.size and are_mutual(@neighbors)
 
 // Returns the tiling whose only shape is "chair", an L of three unit squares.
 pub fn chair() -> Tiling { from_built_in(built_in.chair()) }
@@ -47,7 +50,8 @@ fn from_built_in(shapes: [Shape]) -> Tiling {
 pub fn Tiling.patch(self, window: Window) -> Patch {
   var tiles = List<Tile>()
   for piece in take @hierarchy.pieces_touching(window) { tiles.push(@to_tile(piece)) }
-  Patch { tiles }
+  neighbors = neighbor_lists(tiles.map(tile => tile.corners))
+  Patch { tiles, neighbors }
 }
 
 fn Tiling.to_tile(self, take piece: Found) -> Tile {

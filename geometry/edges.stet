@@ -3,6 +3,65 @@
 import ../exact/point { Point }
 import ./polygon
 
+// The edge that starts at this corner of this polygon.
+pub data Edge { polygon: Size, corner: Size }
+
+// An edge whose line has been turned to be level, so that `left` and `right` differ only in x.
+data Span { edge: Edge, left: Point, right: Point }
+
+// Returns each pair of edges that have more than a point in common, once.
+pub fn overlapping(polygons: [List<Point>]) -> List<(Edge, Edge)> {
+  var lines = Lines {}
+  for index, corners in polygons {
+    for corner, start in corners {
+      lines.add(Edge { polygon: index, corner }, start, polygon.edge_end(corners, corner))
+    }
+  }
+
+  var pairs = List<(Edge, Edge)>()
+  for _, edit spans in lines.spans {
+    spans.sort_with((a, b) => is_left_of(a.left, b.left))
+    for i, span in spans {
+      for later in spans[i + 1..] {
+        if not is_left_of(later.left, span.right) { break }
+        pairs.push((span.edge, later.edge))
+      }
+    }
+  }
+
+  pairs
+}
+
+// Edges, grouped by the line that they lie on. Multiplying by a "leveler" makes a line level, and
+// parallel lines all use the same one. So a line is known by its leveler and its height after that.
+type Lines {
+  spans: Map<(Point, Point), List<Span>> = Map(),
+  leveler_by_slope: Map<Point, Point> = Map(),
+  leveler_by_vector: Map<Point, Point> = Map(),  // This saves the division that a slope takes.
+}
+
+fn Lines.add(edit self, edge: Edge, start: Point, end: Point) {
+  leveler = @leveler(end.minus(start))
+  (from, to) = (start.times(leveler), end.times(leveler))
+  line = (leveler, from.minus(from.mirrored()))
+  span = if is_left_of(from, to) {
+    Span { edge, left: from, right: to }
+  } else {
+    Span { edge, left: to, right: from }
+  }
+
+  @spans.get_or_insert(line, []).push(span)
+}
+
+fn Lines.leveler(edit self, vector: Point) -> Point {
+  if @leveler_by_vector.get(vector) is some(known) { return known }
+  leveler = @leveler_by_slope.get_or_insert(slope_of(vector), vector.mirrored())
+  @leveler_by_vector[vector] = leveler
+  leveler
+}
+
+fn is_left_of(a: Point, b: Point) -> Bool { a.minus(b).x_sign() < 0 }
+
 // Whether the parts cover the whole, with no gap, no overlap and nothing sticking out.
 //
 // That's so exactly when every stretch of edge cancels out, if the parts are traced one way round

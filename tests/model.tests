@@ -13,6 +13,8 @@ fn outline(tile: Tile) -> List<Spot> { tile.corners.map(c => Spot { x: c.x(), y:
 
 fn cross(a: Spot, b: Spot) -> F64 { a.x * b.y - a.y * b.x }
 
+fn dot(a: Spot, b: Spot) -> F64 { a.x * b.x + a.y * b.y }
+
 // Returns what's left of the tile inside the window, once that's been widened by `margin`.
 fn clip(tile: Tile, window: Window, margin: F64) -> List<Spot> {
   var kept = outline(tile)
@@ -52,4 +54,19 @@ pub fn cover(tiles: [Tile], window: Window) -> Bool {
   width = window.upper_right.x() - window.lower_left.x()
   height = window.upper_right.y() - window.lower_left.y()
   (total - width * height).abs() < tolerance
+}
+
+pub fn share_a_stretch(first: Tile, second: Tile) -> Bool {
+  (mine, theirs) = (outline(first), outline(second))
+  for i, a in mine {
+    along = mine[(i + 1) % mine.size] - a
+    for j, c in theirs {
+      d = theirs[(j + 1) % theirs.size]
+      if max(cross(along, c - a).abs(), cross(along, d - a).abs()) > tolerance { continue }
+      (from, to) = (dot(along, c - a), dot(along, d - a))
+      if min(max(from, to), dot(along, along)) - max(min(from, to), 0.0) > tolerance { return true }
+    }
+  }
+
+  false
 }
