@@ -23,6 +23,12 @@ pub fn Placement.matching(from: [Point], to: [Point]) -> Placement? {
   none
 }
 
+// Returns the reflection in the line through two different points.
+pub fn Placement.reflection(a: Point, b: Point) -> Placement {
+  factor = b.minus(a).over(b.minus(a).mirrored()) else panic("the points are different")
+  Placement { is_mirrored: true, factor, origin: a.minus(a.mirrored().times(factor)) }
+}
+
 pub fn Placement.place(self, point: Point) -> Point {
   mirror_if(@is_mirrored, point).times(@factor).plus(@origin)
 }

@@ -22,3 +22,8 @@ test "only a true copy matches" {
   expect Placement.matching(square, outline([(0, 0), (2, 0), (2, 2)])) is none
   expect Placement.matching(square, []) is none
 }
+
+test "a reflection keeps its line in place, and swaps the two sides" {
+  reflection = Placement.reflection(Point.at(1, 0), Point.at(2, 1))
+  expect reflection.place_all(outline([(5, 4), (0, 0)])) == outline([(5, 4), (1, -1)])
+}

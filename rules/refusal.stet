@@ -12,6 +12,9 @@ pub type Refusal =
   | mixed_scales(Text, Size)
   | not_smaller
   | bad_fit(Text)
+  | bad_whole(Text)
+  | unpaired_half(Text)
+  | not_edge_to_edge(Text)
 
 pub Refusal is Shown {
   fn text(self) -> Text {
@@ -31,6 +34,10 @@ pub Refusal is Shown {
         "child {child} of '{name}' is shrunk by a different factor from the rule's first child"
       :not_smaller => "the children have to be smaller than the shapes that they copy"
       :bad_fit(name) => "the children of '{name}' overlap or stick out of it"
+      :bad_whole(name) => "'{name}' and its mirror image meet somewhere besides their seam"
+      :unpaired_half(name) => "'{name}' doesn't always have its mirror image across its seam"
+      :not_edge_to_edge(name) =>
+        "a rule with halves has to match whole edges, but '{name}' meets a tile along part of one"
     }
   }
 }

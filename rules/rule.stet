@@ -1,5 +1,7 @@
 // How shapes divide into smaller copies, and the checks that a description has to pass.
 
+part halves
+
 import ../exact/point { Point }
 import ../geometry/edges
 import ../geometry/placement { Placement }
@@ -7,7 +9,10 @@ import ../geometry/polygon
 import ./refusal { Refusal }
 
 // A shape, at the size that its tiles will have, and the children that it's cut into.
-pub data Shape { name: Text, corners: List<Point>, children: List<Child> }
+//
+// A shape with `half_of` is half of the tile with that name. The other half is its mirror image in
+// the edge from its last corner to its first, which is called its seam.
+pub data Shape { name: Text, corners: List<Point>, children: List<Child>, half_of: Text? = none }
 
 // A smaller copy of the named shape, drawn inside its parent's corners. Its first corner is the
 // copy of that shape's first corner, and so on, which says how it's turned or mirrored.
@@ -35,7 +40,9 @@ pub fn Rule.new(shapes: [Shape]) -> Rule fails Refusal {
   cuts = shapes.map(shape => cut(shape, shapes, indexes))
   check_scales(shapes, cuts)
   for shape in shapes { check_fit(shape) }
-  Rule { shapes, cuts }
+  rule = Rule { shapes, cuts }
+  if shapes.any(shape => shape.is_half()) { check_halves(rule) }
+  rule
 }
 
 pub fn Rule.corners(self, piece: Piece) -> List<Point> {

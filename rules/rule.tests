@@ -1,4 +1,5 @@
 import ../geometry/grid { box, outline }
+import ./built_in
 
 // A square of side 12, cut into squares that are each given as (left, bottom, side).
 fn square(children: [(Int, Int, Int)]) -> Shape {
@@ -66,3 +67,38 @@ test "a refusal says how much area is missing" {
   refusal = Refusal.areas_differ("square", Point.at(-3, 0, over: 2))
   expect "{refusal}" == "the children of 'square' have 1.5 less area than it has"
 }
+
+// Half of a square, whose seam is the square's diagonal. It's cut into two along its own axis.
+fn half_square(first: [(Int, Int)], second: [(Int, Int)]) -> Shape {
+  Shape {
+    name: "half",
+    corners: outline([(0, 0), (1, -1), (2, 0)]),
+    children: [first, second].map(corners => Child { shape: "half", corners: outline(corners) }),
+    half_of: "square",
+  }
+}
+
+test "halves that always meet their mirror images are accepted" {
+  shape = half_square([(0, 0), (1, 0), (1, -1)], [(2, 0), (1, 0), (1, -1)])
+  expect Rule.new([shape]) succeeds
+  expect shape.tile_corners() == outline([(0, 0), (1, -1), (2, 0), (1, 1)])
+}
+
+// No two siblings share a seam here, so the fault only shows between cousins.
+test "a half that meets a turned copy instead of its mirror image is refused" {
+  shape = half_square([(0, 0), (1, 0), (1, -1)], [(1, -1), (1, 0), (2, 0)])
+  expect Rule.new([Shape { ..shape, half_of: none }]) succeeds
+  expect Rule.new([shape]) fails :unpaired_half("half")
+}
+
+test "a half has to make one outline with its mirror image, and match whole edges" {
+  chair = built_in.chair()[0]
+  expect Rule.new([Shape { ..chair, half_of: "T" }]) fails :not_edge_to_edge("chair")
+
+  // With the corners renumbered, the seam is in the notch, and the mirror image overlaps the chair.
+  children = chair.children.map(child => Child { ..child, corners: renumbered(child.corners) })
+  notched = Shape { name: "chair", corners: renumbered(chair.corners), children, half_of: "both" }
+  expect Rule.new([notched]) fails :bad_whole("chair")
+}
+
+fn renumbered(corners: [Point]) -> List<Point> { corners[3..] + corners[..3] }

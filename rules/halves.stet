@@ -1,0 +1,74 @@
+// Some tiles, such as a kite, can only be cut into smaller ones if those may be halves. A rule for
+// them divides half tiles, which are joined in pairs at the end.
+
+part of rule
+
+// Two pieces that share an edge: a shape that lies where it was drawn, and `other`.
+data Meeting { shape: Size, other: Piece }
+
+pub fn Shape.is_half(self) -> Bool { @half_of is not none }
+
+// Returns the corners of the tile that this shape makes. A half's own corners come first.
+pub fn Shape.tile_corners(self) -> List<Point> {
+  if not @is_half() { return @corners }
+  @corners + @seam_reflection().place_all(@corners[1..@corners.size - 1]).reversed()
+}
+
+fn Shape.seam_reflection(self) -> Placement {
+  Placement.reflection(@corners[0], @corners[@corners.size - 1])
+}
+
+// Checks that a half has its mirror image across its seam, everywhere in the plane.
+//
+// Any two pieces that share an edge are siblings, or else their parents share an edge. So this
+// starts from siblings, and cuts each pair that it finds. It ends because there are only so many
+// ways to match whole edges, which is why a rule with halves has to do that.
+fn check_halves(rule: Rule) fails Refusal {
+  for shape in rule.shapes {
+    if not polygon.is_simple(shape.tile_corners()) { fail :bad_whole(shape.name) }
+  }
+
+  var seen = Set<Meeting>(), groups = copy rule.cuts
+  while groups.pop() is some(group) {
+    for meeting in checked_meetings(rule, group) {
+      if seen.has(meeting) { continue }
+      seen.add(meeting)
+      groups.push(rule.cuts[meeting.shape] + rule.children(meeting.other))
+    }
+  }
+}
+
+// Returns each meeting in a group of pieces, as it's seen from each side.
+fn checked_meetings(rule: Rule, group: [Piece]) -> List<Meeting> fails Refusal {
+  var meetings = List<Meeting>()
+  for (a, b) in edges.overlapping(group.map(piece => rule.corners(piece))) {
+    meetings.push(checked_meeting(rule, group[a.polygon], a.corner, group[b.polygon]))
+    meetings.push(checked_meeting(rule, group[b.polygon], b.corner, group[a.polygon]))
+  }
+
+  meetings
+}
+
+// `neighbor` lies along the edge of `piece` that starts at corner number `edge`.
+fn checked_meeting(rule: Rule, piece: Piece, edge: Size, neighbor: Piece) -> Meeting fails Refusal {
+  shape = rule.shapes[piece.shape]
+  placement = piece.placement.inverse().after(neighbor.placement)
+  other = Piece { shape: neighbor.shape, placement }
+  if not has_edge(rule.corners(other), shape.corners[edge], polygon.edge_end(shape.corners, edge)) {
+    fail :not_edge_to_edge(shape.name)
+  }
+
+  is_seam = shape.is_half() and edge == shape.corners.size - 1
+  if is_seam and other != Piece { shape: piece.shape, placement: shape.seam_reflection() } {
+    fail :unpaired_half(shape.name)
+  }
+
+  Meeting { shape: piece.shape, other }
+}
+
+fn has_edge(corners: [Point], a: Point, b: Point) -> Bool {
+  corners.size.any_below(edge => {
+    (start, end) = (corners[edge], polygon.edge_end(corners, edge))
+    (start == a and end == b) or (start == b and end == a)
+  })
+}
