@@ -11,7 +11,7 @@ import ./growth/address as addresses
 import ./growth/hierarchy { Found, Hierarchy }
 import ./rules/built_in
 import ./rules/refusal
-import ./rules/rule { Rule }
+import ./rules/rule { Piece, Rule }
 
 pub type Positive = point.Positive
 
@@ -34,6 +34,12 @@ pub data Tile { address: Address, shape: Text, is_mirrored: Bool, corners: List<
 pub type Patch { pub readonly tiles: List<Tile>, pub readonly neighbors: List<List<Size>> }
   claim @neighbors.size == @tiles.size and are_mutual(@neighbors)
 
+// Returns Penrose's tiling by "kite" and "dart". Their sides are 1 and the golden ratio long.
+pub fn kite_and_dart() -> Tiling { from_built_in(built_in.kite_and_dart()) }
+
+// Returns Penrose's tiling by "thick" and "thin" rhombuses, whose sides are 1 long.
+pub fn rhombus() -> Tiling { from_built_in(built_in.rhombus()) }
+
 // Returns the tiling whose only shape is "chair", an L of three unit squares.
 pub fn chair() -> Tiling { from_built_in(built_in.chair()) }
 
@@ -48,13 +54,17 @@ fn from_built_in(shapes: [Shape]) -> Tiling {
 
 // Returns every tile that touches the window, even if only at a point.
 pub fn Tiling.patch(self, window: Window) -> Patch {
-  var tiles = List<Tile>()
-  for piece in take @hierarchy.pieces_touching(window) { tiles.push(@to_tile(piece)) }
+  tiles = @hierarchy.tiles_touching(window).map(found => @to_tile(found))
   neighbors = neighbor_lists(tiles.map(tile => tile.corners))
   Patch { tiles, neighbors }
 }
 
-fn Tiling.to_tile(self, take piece: Found) -> Tile {
-  Found { address, shape, is_mirrored, corners } = take piece
-  Tile { address, shape: @hierarchy.rule.shapes[shape].name, is_mirrored, corners }
+fn Tiling.to_tile(self, found: Found) -> Tile {
+  Piece { shape, placement } = found.piece
+  Tile {
+    address: found.address,
+    shape: @hierarchy.rule.shapes[shape].tile_name(),
+    is_mirrored: placement.is_mirrored,
+    corners: placement.place_all(@hierarchy.rule.tile_outlines[shape]),
+  }
 }

@@ -9,7 +9,7 @@ import ./center { Center }
 pub type Hierarchy { pub readonly rule: Rule, center: Center }
 
 // A piece that's been located in the plane.
-pub data Found { address: Address, shape: Size, is_mirrored: Bool, corners: List<Point> }
+pub data Found { address: Address, piece: Piece }
 
 // A piece that's waiting to be looked at. `is_within` means that its parent is wholly in the
 // window.
@@ -20,8 +20,42 @@ pub fn Hierarchy.new(take rule: Rule) -> Hierarchy {
   Hierarchy { rule, center }
 }
 
+// Returns a piece for each tile that touches the window. A tile that's made of halves is stood for
+// by the half that isn't mirrored, even if the window only touches the other.
+pub fn Hierarchy.tiles_touching(self, window: Window) -> List<Found> {
+  var tiles = List<Found>(), seams = Set<Point>(), other_seams = List<Point>()
+  for found in take @pieces_touching(window) {
+    if @is_other_half(found.piece) {
+      other_seams.push(@seam_middle(found.piece))
+    } else {
+      if @rule.shapes[found.piece.shape].is_half() { seams.add(@seam_middle(found.piece)) }
+      tiles.push(found)
+    }
+  }
+
+  for middle in other_seams {
+    if seams.has(middle) { continue }
+    halves = @pieces_touching(Window.around([middle]))
+    tiles.push(
+      halves.first_where(half => not @is_other_half(half.piece)) else panic("halves pair up")
+    )
+  }
+
+  tiles
+}
+
+fn Hierarchy.is_other_half(self, piece: Piece) -> Bool {
+  @rule.shapes[piece.shape].is_half() and piece.placement.is_mirrored
+}
+
+// Returns a point that touches a tile's two halves, and no other piece.
+fn Hierarchy.seam_middle(self, half: Piece) -> Point {
+  corners = @rule.shapes[half.shape].corners
+  half.placement.place(corners[0].plus(corners[corners.size - 1]).scaled(1, 2))
+}
+
 // Returns the pieces of level 0 that touch the window. Only a piece that touches it is subdivided.
-pub fn Hierarchy.pieces_touching(self, window: Window) -> List<Found> {
+fn Hierarchy.pieces_touching(self, window: Window) -> List<Found> {
   var root = @center.tile(@rule), height: Size = 0
   while contact(window, @rule.corners(root)) is not :surrounding {
     root = @center.parent(@rule, root, height)
@@ -34,7 +68,7 @@ pub fn Hierarchy.pieces_touching(self, window: Window) -> List<Found> {
     relation = if next.is_within { :within } else { contact(window, @rule.corners(next.piece)) }
     if relation is :apart { continue }
     if next.path.size == height {
-      found.push(@locate(next.piece, @center.address(0, next.path)))
+      found.push(Found { address: @center.address(0, next.path), piece: next.piece })
       continue
     }
 
@@ -44,13 +78,4 @@ pub fn Hierarchy.pieces_touching(self, window: Window) -> List<Found> {
   }
 
   found
-}
-
-fn Hierarchy.locate(self, piece: Piece, take address: Address) -> Found {
-  Found {
-    address,
-    shape: piece.shape,
-    is_mirrored: piece.placement.is_mirrored,
-    corners: @rule.corners(piece),
-  }
 }

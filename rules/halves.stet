@@ -8,8 +8,10 @@ data Meeting { shape: Size, other: Piece }
 
 pub fn Shape.is_half(self) -> Bool { @half_of is not none }
 
+pub fn Shape.tile_name(self) -> Text { @half_of else @name }
+
 // Returns the corners of the tile that this shape makes. A half's own corners come first.
-pub fn Shape.tile_corners(self) -> List<Point> {
+fn Shape.tile_corners(self) -> List<Point> {
   if not @is_half() { return @corners }
   @corners + @seam_reflection().place_all(@corners[1..@corners.size - 1]).reversed()
 }
@@ -24,8 +26,8 @@ fn Shape.seam_reflection(self) -> Placement {
 // starts from siblings, and cuts each pair that it finds. It ends because there are only so many
 // ways to match whole edges, which is why a rule with halves has to do that.
 fn check_halves(rule: Rule) fails Refusal {
-  for shape in rule.shapes {
-    if not polygon.is_simple(shape.tile_corners()) { fail :bad_whole(shape.name) }
+  for shape, outline in rule.tile_outlines {
+    if not polygon.is_simple(outline) { fail :bad_whole(rule.shapes[shape].name) }
   }
 
   var seen = Set<Meeting>(), groups = copy rule.cuts

@@ -21,8 +21,13 @@ pub data Child { shape: Text, corners: List<Point> }
 // A copy of one of a rule's shapes, of any size.
 pub data Piece { shape: Size, placement: Placement }
 
-// Shapes that have passed the checks. `cuts` has the children of each one.
-pub type Rule { pub readonly shapes: List<Shape>, pub readonly cuts: List<List<Piece>> }
+// Shapes that have passed the checks. `cuts` has the children of each one, and `tile_outlines` the
+// corners of the tile that it makes.
+pub type Rule {
+  pub readonly shapes: List<Shape>,
+  pub readonly cuts: List<List<Piece>>,
+  pub readonly tile_outlines: List<List<Point>>,
+}
   claim every shape in @shapes { area_of_children(shape) == polygon.area(shape.corners) }
 
 pub fn Rule.new(shapes: [Shape]) -> Rule fails Refusal {
@@ -40,7 +45,7 @@ pub fn Rule.new(shapes: [Shape]) -> Rule fails Refusal {
   cuts = shapes.map(shape => cut(shape, shapes, indexes))
   check_scales(shapes, cuts)
   for shape in shapes { check_fit(shape) }
-  rule = Rule { shapes, cuts }
+  rule = Rule { shapes, cuts, tile_outlines: shapes.map(shape => shape.tile_corners()) }
   if shapes.any(shape => shape.is_half()) { check_halves(rule) }
   rule
 }

@@ -2,10 +2,12 @@
 
 import tilings { Child, Point, Shape, Tiling, Window }
 
-pub type System = chair | pinwheel | sphinx
+pub type System = kite_and_dart | rhombus | chair | pinwheel | sphinx
 
 pub fn System.tiling(self) -> Tiling {
   match self {
+    :kite_and_dart => tilings.kite_and_dart()
+    :rhombus => tilings.rhombus()
     :chair => tilings.chair()
     :pinwheel => tilings.custom(pinwheel())
     :sphinx => tilings.custom(sphinx())
