@@ -59,12 +59,27 @@ pub fn Tiling.patch(self, window: Window) -> Patch {
   Patch { tiles, neighbors }
 }
 
+// Returns the tile that has this address, or none if there isn't one. An ancestor's address gives
+// a larger copy of one of the rule's shapes, so the parent of a "kite" may be a "half dart".
+pub fn Tiling.tile(self, address: Address) -> Tile? { @to_tile(try @hierarchy.find(address)) }
+
+// Returns all the tiles that share a stretch of edge with this one, in any window. It returns none
+// if the address is an ancestor's, or isn't in this tiling.
+pub fn Tiling.neighbors_of(self, address: Address) -> List<Tile>? {
+  if address.level > 0 { return none }
+  patch = @patch(Window.around((try @tile(address)).corners))
+  own = patch.tiles.find_where(tile => tile.address == address) else panic("a tile touches itself")
+  patch.neighbors[own].map(neighbor => patch.tiles[neighbor])
+}
+
 fn Tiling.to_tile(self, found: Found) -> Tile {
   Piece { shape, placement } = found.piece
+  (drawn, is_tile) = (@hierarchy.rule.shapes[shape], found.address.level == 0)
+  outline = if is_tile { @hierarchy.rule.tile_outlines[shape] } else { drawn.corners }
   Tile {
     address: found.address,
-    shape: @hierarchy.rule.shapes[shape].tile_name(),
+    shape: if is_tile { drawn.tile_name() } else { drawn.name },
     is_mirrored: placement.is_mirrored,
-    corners: placement.place_all(@hierarchy.rule.tile_outlines[shape]),
+    corners: placement.place_all(outline),
   }
 }

@@ -44,6 +44,15 @@ pub fn Hierarchy.tiles_touching(self, window: Window) -> List<Found> {
   tiles
 }
 
+// Returns the tile or ancestor that has this address, if there is one.
+pub fn Hierarchy.find(self, address: Address) -> Found? {
+  if @center.address(address.level, address.path) != address { return none }
+  var piece = @center.tile(@rule)
+  for level in 0..address.level + address.path.size { piece = @center.parent(@rule, piece, level) }
+  for child in address.path { piece = try @rule.children(piece).get(child) }
+  if address.level == 0 and @is_other_half(piece) { none } else { Found { address, piece } }
+}
+
 fn Hierarchy.is_other_half(self, piece: Piece) -> Bool {
   @rule.shapes[piece.shape].is_half() and piece.placement.is_mirrored
 }

@@ -70,3 +70,16 @@ pub fn share_a_stretch(first: Tile, second: Tile) -> Bool {
 
   false
 }
+
+// Whether `outer` holds a spot that's just inside the second corner of `inner`, which is convex.
+pub fn holds_start_of(outer: Tile, inner: Tile) -> Bool {
+  (corners, start) = (outline(outer), outline(inner))
+  spot = start[1] + (start[0] + start[2] - start[1] * 2.0) / 8.0
+  var winding = 0.0
+  for i, corner in corners {
+    (a, b) = (corner - spot, corners[(i + 1) % corners.size] - spot)
+    winding += cross(a, b).atan2(dot(a, b))
+  }
+
+  winding.abs() > 6.0
+}
