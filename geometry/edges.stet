@@ -9,27 +9,32 @@ pub data Edge { polygon: Size, corner: Size }
 // An edge whose line has been turned to be level, so that `left` and `right` differ only in x.
 data Span { edge: Edge, left: Point, right: Point }
 
-// Returns each pair of edges that have more than a point in common, once.
+// Returns each pair of edges that have more than a point in common, once. The polygons' insides
+// mustn't overlap.
 pub fn overlapping(polygons: [List<Point>]) -> List<(Edge, Edge)> {
-  var lines = Lines {}
+  // Most edges have the same two ends as one other, and then no third edge can overlap them.
+  var pairs = List<(Edge, Edge)>(), ids = Map<Point, Size>(), unmatched = Map<(Size, Size), Edge>()
   for index, corners in polygons {
-    for corner, start in corners {
-      lines.add(Edge { polygon: index, corner }, start, polygon.edge_end(corners, corner))
-    }
-  }
-
-  var pairs = List<(Edge, Edge)>()
-  for _, edit spans in lines.spans {
-    spans.sort_with((a, b) => is_left_of(a.left, b.left))
-    for i, span in spans {
-      for later in spans[i + 1..] {
-        if not is_left_of(later.left, span.right) { break }
-        pairs.push((span.edge, later.edge))
+    corner_ids = corners.map(corner => ids.get_or_insert(corner, ids.size))
+    for corner, start in corner_ids {
+      end = corner_ids[(corner + 1) % corners.size]
+      ends = (min(start, end), max(start, end))
+      edge = Edge { polygon: index, corner }
+      if unmatched.swap_remove(ends) is some(twin) {
+        pairs.push((twin, edge))
+      } else {
+        unmatched[ends] = edge
       }
     }
   }
 
-  pairs
+  var lines = Lines {}
+  for _, edge in unmatched {
+    corners = polygons[edge.polygon]
+    lines.add(edge, corners[edge.corner], polygon.edge_end(corners, edge.corner))
+  }
+
+  pairs + lines.overlapping()
 }
 
 // Edges, grouped by the line that they lie on. Multiplying by a "leveler" makes a line level, and
@@ -51,6 +56,21 @@ fn Lines.add(edit self, edge: Edge, start: Point, end: Point) {
   }
 
   @spans.get_or_insert(line, []).push(span)
+}
+
+fn Lines.overlapping(edit self) -> List<(Edge, Edge)> {
+  var pairs = List<(Edge, Edge)>()
+  for _, edit spans in @spans {
+    spans.sort_with((a, b) => is_left_of(a.left, b.left))
+    for i, span in spans {
+      for later in spans[i + 1..] {
+        if not is_left_of(later.left, span.right) { break }
+        pairs.push((span.edge, later.edge))
+      }
+    }
+  }
+
+  pairs
 }
 
 fn Lines.leveler(edit self, vector: Point) -> Point {
