@@ -76,14 +76,16 @@ pub fn Whole.negated(self) -> Whole {
   Whole.small(0).minus(self)
 }
 
-// Divides by a positive number, and rounds down.
+// Divides, and rounds down.
 pub fn Whole.over(self, divisor: Whole) -> Whole {
+  require not divisor.is_zero()
+
   claim if divisor.value() > 0 {
     0 <= @value() - result.value() * divisor.value() < divisor.value()
   }
 
   if self is :small(a) and divisor is :small(b) and b > 0 { return :small(a.floor_div(b)) }
-  division = @to_big().div_rem_floor(divisor.to_big()) else panic("the divisor is positive")
+  division = @to_big().div_rem_floor(divisor.to_big()) else panic("the divisor isn't zero")
   Whole.from_big(division.quotient)
 }
 

@@ -40,4 +40,16 @@ test "four chairs have each parent" {
 
 test "an address is saved in JSON as its text" {
   expect json.encode(Address { level: 1, path: [2, 0] }) == `"/2/0/*"`
+  expect json.decode<Address>(`"/2/0/*"`) == Address { level: 1, path: [2, 0] }
+}
+
+// Users save addresses, so these mustn't change from one version to the next.
+test "the built-in tilings keep their addresses" {
+  spot = Window.new(10.3, -7.6, 10.3, -7.6)
+  found = [System.kite_and_dart, :rhombus, :chair].map(system => {
+    tile = system.tiling().patch(spot).tiles[0]
+    "{tile.shape} {tile.address}"
+  })
+
+  expect found.join(", ") == "kite /1/0/0/1/2/1/1/0/1, thick /1/2/0/1/1/0/2/1/2/1, chair /0/2/2/0/3"
 }

@@ -2,25 +2,20 @@
 
 import tilings { Child, Point, Shape, Tiling, Window }
 
-pub type System = kite_and_dart | rhombus | chair | pinwheel | sphinx
+import ../demo/pinwheel
+
+pub type System = kite_and_dart | rhombus | chair | pinwheel | sphinx | sevenths | mixed
 
 pub fn System.tiling(self) -> Tiling {
   match self {
     :kite_and_dart => tilings.kite_and_dart()
     :rhombus => tilings.rhombus()
     :chair => tilings.chair()
-    :pinwheel => tilings.custom(pinwheel())
+    :pinwheel => pinwheel.tiling()  // Its tiles point in endlessly many directions.
     :sphinx => tilings.custom(sphinx())
+    :sevenths => tilings.custom(sevenths())
+    :mixed => tilings.custom(mixed())
   }
-}
-
-// Its tiles point in endlessly many directions, and don't meet corner to corner.
-fn pinwheel() -> List<Shape> {
-  (a, b, c) = (Point.at(0, 0), Point.at(2, 0), Point.at(0, 1))
-  (d, e) = (Point.at(2, 4, over: 5), Point.at(6, 2, over: 5))
-  (f, g) = (Point.at(1, 0), Point.at(1, 2, over: 5))
-  children = [[d, a, c], [g, f, a], [g, f, d], [e, d, f], [e, b, f]]
-  [self_similar("triangle", [a, b, c], children.map(corners => copy corners[..]))]
 }
 
 // It's concave, lies on a grid of triangles, and has mirrored children.
@@ -35,6 +30,42 @@ fn sphinx() -> List<Shape> {
   corners = on_triangles([(0, 0), (3, 0), (2, 1), (1, 1), (0, 2)], 1)
   [self_similar("sphinx", corners, children.map(child => on_triangles(child, 2)))]
 }
+
+// Three corners of a heptagon, which no square roots can reach. They go clockwise.
+fn sevenths() -> List<Shape> {
+  (a, b, c) = (Point.turn(0, 7), Point.turn(3, 7), Point.turn(1, 7))
+  (ab, bc, ca) = (a.plus(b).scaled(1, 2), b.plus(c).scaled(1, 2), c.plus(a).scaled(1, 2))
+  [self_similar("triangle", [a, b, c], [[a, ab, ca], [ab, b, bc], [ca, bc, c], [bc, ca, ab]])]
+}
+
+// One shape is a whole tile and the other is a half.
+fn mixed() -> List<Shape> {
+  [
+    Shape {
+      name: "square",
+      corners: on_squares([(0, 0), (2, 0), (2, 2), (0, 2)]),
+      children: [
+        Child { shape: "square", corners: on_squares([(0, 0), (1, 0), (1, 1), (0, 1)]) },
+        Child { shape: "square", corners: on_squares([(1, 0), (1, 1), (2, 1), (2, 0)]) },
+        Child { shape: "square", corners: on_squares([(1, 2), (0, 2), (0, 1), (1, 1)]) },
+        Child { shape: "half", corners: on_squares([(1, 1), (2, 1), (2, 2)]) },
+        Child { shape: "half", corners: on_squares([(1, 1), (1, 2), (2, 2)]) },
+      ],
+    },
+    Shape {
+      name: "half",
+      half_of: "pair",
+      corners: on_squares([(0, 0), (2, 0), (2, 2)]),
+      children: [
+        Child { shape: "half", corners: on_squares([(0, 0), (1, 0), (1, 1)]) },
+        Child { shape: "half", corners: on_squares([(2, 2), (2, 1), (1, 1)]) },
+        Child { shape: "square", corners: on_squares([(1, 0), (2, 0), (2, 1), (1, 1)]) },
+      ],
+    },
+  ]
+}
+
+fn on_squares(corners: [(Int, Int)]) -> List<Point> { corners.map(((x, y)) => Point.at(x, y)) }
 
 fn on_triangles(corners: [(Int, Int)], over: Int) -> List<Point> {
   corners.map(((across, up)) => Point.at(across, 0, over).plus(Point.turn(1, 6).scaled(up, over)))
