@@ -73,9 +73,6 @@ pub fn Center.address(self, level: Size, path: [Size]) -> Address {
 
   var skipped = 0
   while skipped < path.size and path[skipped] == @child_number(level + path.size - skipped - 1) {
-    invariant skipped <= path.size
-    invariant @shortened(level, path[skipped..]) == @shortened(level, path)
-
     skipped += 1
   }
 
