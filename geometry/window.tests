@@ -1,4 +1,5 @@
-import ./grid { ell, outline }
+import ../exact/samples { hairs, offsets }
+import ./grid { box, ell, outline }
 
 test "a window's sides have to be finite and in order" {
   expect Window.new(0.0, 0.0, F64.infinity(), 1.0) fails :not_finite
@@ -40,4 +41,33 @@ test "a slanted edge that only grazes a corner touches the window" {
   expect contact(window, grazing) == :partial
   expect contact(window, grazing.map(corner => corner.plus(nudge))) == :apart
   expect contact(Window.new(-4, -4, 4, 4), grazing) == :within
+}
+
+test "a tip that stops a hair short of any side misses the window" {
+  (offset, gap, quarter) = (each(offsets()), each(hairs()), Point.turn(each(0..4), 4))
+  window = Window.around(box(-1, -1, 1, 1).map(corner => corner.plus(offset)))
+  touching = outline([(1, 0), (3, -1), (3, 1)]).map(corner => corner.times(quarter).plus(offset))
+  expect contact(window, touching) == :partial
+  expect contact(window, touching.map(corner => corner.plus(gap.times(quarter)))) == :apart
+}
+
+test "a hair decides which of a square and a window holds the other" {
+  (offset, gap, quarter) = (each(offsets()), each(hairs()), Point.turn(each(0..4), 4))
+  square = box(-1, -1, 1, 1).map(corner => corner.plus(offset))
+  nudge = gap.times(quarter)
+  expect contact(Window.around(square), square) == :within
+  expect contact(Window.around(square), square.map(corner => corner.plus(nudge))) == :partial
+
+  on_side = offset.plus(quarter)
+  expect contact(Window.around([on_side.minus(nudge)]), square) == :surrounding
+  expect contact(Window.around([on_side]), square) == :partial
+  expect contact(Window.around([on_side.plus(nudge)]), square) == :apart
+}
+
+test "a window fits around points that are a hair apart" {
+  (offset, gap) = (each(offsets()), each(hairs()))
+  points = outline([(0, 0), (1, 0), (0, 1), (-1, 0), (0, -1)]).map(p => p.times(gap).plus(offset))
+  window = Window.around(points)
+  expect window.lower_left == Point.at(-1, -1).times(gap).plus(offset)
+  expect window.upper_right == Point.at(1, 1).times(gap).plus(offset)
 }

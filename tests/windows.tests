@@ -1,5 +1,6 @@
 import tilings { Point, Tile, Window }
 
+import ../exact/samples { hairs }
 import ./model
 import ./systems { Extent, System, View }
 
@@ -48,6 +49,19 @@ test "tiles are exact where floats can't tell their corners apart" {
   moved = large.map(tile => Tile { ..tile, corners: tile.corners.map(corner => corner.minus(far)) })
   expect model.cover(moved, Window.new(-2, -2, 2, 2))
   expect moved.all(tile => model.touches(tile, Window.new(-2, -2, 2, 2)))
+}
+
+test "a tile is in a window that just reaches it, and not in one that stops a hair short" {
+  (tiling, gap) = (each(System.all).tiling(), each(hairs()))
+  tile = tiling.patch(Window.new(3.3, -2.6, 3.3, -2.6)).tiles[0]
+  for quarter in 0..4 {
+    outward = Point.turn(quarter, 4)
+    tip = tile.corners.max_by(corner => corner.times(outward.mirrored()).x())
+      else panic("it has some")
+    beyond = tip.plus(Point.at(1, 1).times(outward))
+    expect tiling.patch(Window.around([tip, beyond])).tiles.has(tile)
+    expect not tiling.patch(Window.around([tip.plus(gap.times(outward)), beyond])).tiles.has(tile)
+  }
 }
 
 fn by_address(tiles: [Tile]) -> Map<Text, Tile> {
