@@ -1,3 +1,4 @@
+import ../exact/samples { hairs, offsets }
 import ./grid { box, ell }
 
 test "polygons that meet only at a corner aren't neighbors" {
@@ -13,4 +14,23 @@ test "bricks are neighbors without sharing a corner, however short the stretch" 
 
 test "a polygon that shares two edges is listed once" {
   expect neighbor_lists([ell(), box(2, 2, 4, 4)]) == [[1], [0]]
+}
+
+// Two bricks in neighboring rows, whose ends are a hair past each other, level, or a hair short.
+test "a hair decides whether bricks are neighbors, at any slope and anywhere" {
+  (offset, hair, overlap) = (each(offsets()), each(hairs()), each(-1, 0, 1))
+  for turn in [Point.at(1, 0), Point.at(0, 1), Point.at(-1, 0), Point.turn(1, 5)] {
+    upper = box(1, 1, 2, 2).map(corner => corner.minus(hair.scaled(overlap)))
+    bricks = [box(0, 0, 1, 1), upper].map(brick => brick.map(p => p.times(turn).plus(offset)))
+    expected: List<List<Size>> = if overlap > 0 { [[1], [0]] } else { [[], []] }
+    expect neighbor_lists(bricks) == expected
+    expect neighbor_lists(bricks.reversed()) == expected
+  }
+}
+
+test "bricks with a hair between their rows aren't neighbors" {
+  (offset, lift) = (each(offsets()), each(hairs()).times(Point.at(0, 1)))
+  lower = box(0, 0, 2, 1).map(corner => corner.plus(offset))
+  upper = each(box(0, 1, 2, 2), box(1, 1, 3, 2)).map(corner => corner.plus(offset).plus(lift))
+  expect neighbor_lists([lower, upper]).all(list => list.is_empty())
 }

@@ -2,7 +2,7 @@
 // package. In small windows near the origin, things either touch or are much further apart than
 // `tolerance`.
 
-import tilings { Tile, Window }
+import tilings { Point, Tile, Window }
 
 const tolerance = 1.0e-9
 
@@ -10,6 +10,11 @@ data Spot { x: F64, y: F64 }
 Spot is vector
 
 fn outline(tile: Tile) -> List<Spot> { tile.corners.map(c => Spot { x: c.x(), y: c.y() }) }
+
+// Moves a far tile to where floats can judge it.
+pub fn seen_from(origin: Point, tile: Tile) -> Tile {
+  Tile { ..tile, corners: tile.corners.map(corner => corner.minus(origin)) }
+}
 
 fn cross(a: Spot, b: Spot) -> F64 { a.x * b.y - a.y * b.x }
 

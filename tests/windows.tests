@@ -46,7 +46,7 @@ test "tiles are exact where floats can't tell their corners apart" {
   large = tiling.patch(Window.around([far.minus(Point.at(2, 2)), far.plus(Point.at(2, 2))])).tiles
   expect not small.is_empty() and small.all(tile => large.has(tile))
 
-  moved = large.map(tile => Tile { ..tile, corners: tile.corners.map(corner => corner.minus(far)) })
+  moved = large.map(tile => model.seen_from(far, tile))
   expect model.cover(moved, Window.new(-2, -2, 2, 2))
   expect moved.all(tile => model.touches(tile, Window.new(-2, -2, 2, 2)))
 }
