@@ -1,3 +1,4 @@
+import ../exact/samples { hairs, offsets }
 import ./grid { box, ell, outline }
 
 test "areas are exact, in either direction" {
@@ -20,6 +21,13 @@ test "an outline that touches itself or encloses nothing isn't simple" {
   expect not is_simple(outline([(0, 0), (2, 2), (2, 0), (0, 2)]))
   expect not is_simple(outline([(0, 0), (4, 0), (4, 2), (2, 0), (0, 2)]))
   expect not is_simple(outline([(0, 0), (4, 0), (2, 0), (0, 2)]))
+}
+
+test "a hair decides whether a notch cuts an outline in two" {
+  (offset, lift, way) = (each(offsets()), each(hairs()).times(Point.at(0, 1)), each(-1, 0, 1))
+  var corners = outline([(0, 0), (4, 0), (4, 2), (2, 0), (0, 2)]).map(corner => corner.plus(offset))
+  corners[3] = corners[3].plus(lift.scaled(way))
+  expect is_simple(corners) == (way > 0)
 }
 
 test "points are placed inside or outside, even when level with a corner" {

@@ -1,3 +1,4 @@
+import ../exact/samples { hairs }
 import ../geometry/grid { box, outline }
 import ./built_in
 
@@ -63,9 +64,81 @@ test "children with the right area may not overlap or stick out" {
   expect Rule.new([square([(0, 0, 6), (6, 0, 6), (0, 6, 6), misplaced])]) fails :bad_fit("square")
 }
 
-test "a refusal says how much area is missing" {
+// Returns a sound rule of three shapes, with one more named "odd" at this position among them.
+fn among_sound_shapes(odd: Shape, position: Size) -> List<Shape> {
+  var shapes = ["square", "second", "third"].map(name => Shape { ..quarters(), name })
+  shapes.insert(position, Shape { ..odd, name: "odd" })
+  shapes
+}
+
+test "a faulty child is found wherever it is in the rule" {
+  (position, child) = (each(0..4), each(0..4))
+  sound = among_sound_shapes(quarters(), position)
+  expect Rule.new(sound) succeeds
+
+  var shapes = copy sound
+  shapes[position].children[child].shape = "missing"
+  expect Rule.new(shapes) fails Refusal.unknown_shape("odd", child)
+  shapes[position].children[child] = Child { shape: "square", corners: box(0, 0, 12, 3) }
+  expect Rule.new(shapes) fails Refusal.not_a_copy("odd", child)
+  shapes[position].children[child].corners = box(0, 0, 7, 7)
+  expect Rule.new(shapes) fails Refusal.areas_differ("odd", Point.at(13, 0))
+
+  in_place = sound[position].children[child].corners
+  for hair in hairs() {
+    shapes[position].children[child].corners = in_place.map(corner => corner.plus(hair))
+    expect Rule.new(shapes) fails :bad_fit("odd")
+  }
+}
+
+test "a shape whose children agree with each other has to agree with the other shapes" {
+  position = each(0..4)
+  ninths = square(List.filled_by(9, i => (i % 3 * 4, i / 3 * 4, 4)))
+  expect Rule.new([ninths]) succeeds
+
+  // The rule's first child sets the scale.
+  blamed = if position == 0 { "square" } else { "odd" }
+  expect Rule.new(among_sound_shapes(ninths, position)) fails Refusal.mixed_scales(blamed, 0)
+}
+
+test "scales that differ by less than a float can show are refused" {
+  grown = Point.at(1, 0).plus(each(hairs()))
+  odd = Shape {
+    name: "odd",
+    corners: quarters().corners.map(corner => corner.times(grown)),
+    children: quarters().children
+      .map(child => Child { ..child, corners: child.corners.map(corner => corner.times(grown)) }),
+  }
+
+  expect Rule.new([quarters(), odd]) fails :mixed_scales("odd", 0)
+}
+
+test "an outline with enough corners is still refused unless it's simple" {
+  corners = each(
+    outline([(0, 0), (12, 12), (12, 0), (0, 12)]),           // Two edges cross.
+    outline([(0, 0), (6, 0), (12, 0)]),                      // It has no area.
+    outline([(0, 0), (12, 0), (12, 0), (12, 12), (0, 12)]),  // A corner is repeated.
+    outline([(0, 0), (12, 0), (12, 12), (6, 0), (0, 12)]),   // A corner is on an edge.
+    outline([(0, 0), (18, 0), (12, 0), (12, 12), (0, 12)]),  // It has a spike.
+  )
+
+  shapes = among_sound_shapes(Shape { ..quarters(), corners }, each(0..4))
+  expect Rule.new(shapes) fails :bad_outline("odd")
+}
+
+test "a repeated name is found wherever it is, and comes before a wrong area" {
+  var shapes = among_sound_shapes(square([]), 0)
+  later = each(1..4)
+  name = copy shapes[each(0..later)].name
+  shapes[later].name = name
+  expect Rule.new(shapes) fails Refusal.repeated_name(name)
+}
+
+test "a refusal says how much area is missing, or is left over" {
   refusal = Refusal.areas_differ("square", Point.at(-3, 0, over: 2))
   expect "{refusal}" == "the children of 'square' have 1.5 less area than it has"
+  excess = Refusal.areas_differ("square", Point.at(2, 0))
+  expect "{excess}" == "the children of 'square' have 2 more area than it has"
 }
 
 // Half of a square, whose seam is the square's diagonal. It's cut into two along its own axis.
