@@ -1,8 +1,9 @@
-// The tilings and windows that the other tests try, made only through the public interface.
+// The tilings and windows that the other tests try. Each is made through the public interface.
 
 import tilings { Child, Point, Shape, Tiling, Window }
 
 import ../demo/pinwheel
+import ../rules/built_in
 
 pub type System = kite_and_dart | rhombus | chair | pinwheel | sphinx | sevenths | mixed
 
@@ -11,10 +12,19 @@ pub fn System.tiling(self) -> Tiling {
     :kite_and_dart => tilings.kite_and_dart()
     :rhombus => tilings.rhombus()
     :chair => tilings.chair()
-    :pinwheel => pinwheel.tiling()  // Its tiles point in endlessly many directions.
-    :sphinx => tilings.custom(sphinx())
-    :sevenths => tilings.custom(sevenths())
-    :mixed => tilings.custom(mixed())
+    else => tilings.custom(@shapes())
+  }
+}
+
+pub fn System.shapes(self) -> List<Shape> {
+  match self {
+    :kite_and_dart => built_in.kite_and_dart()
+    :rhombus => built_in.rhombus()
+    :chair => built_in.chair()
+    :pinwheel => pinwheel.shapes()  // Its tiles point in endlessly many directions.
+    :sphinx => sphinx()
+    :sevenths => sevenths()
+    :mixed => mixed()
   }
 }
 
