@@ -5,7 +5,7 @@
 pub module
 
 import ./exact/point
-import ./geometry/neighbors { are_mutual, neighbor_lists }
+import ./geometry/neighbors { are_neighbor_lists, neighbor_lists }
 import ./geometry/window as windows
 import ./growth/address as addresses
 import ./growth/hierarchy { Found, Hierarchy }
@@ -32,7 +32,7 @@ pub data Tile { address: Address, shape: Text, is_mirrored: Bool, corners: List<
 // The tiles that touch a window. `neighbors[i]` has the position in `tiles` of each one that shares
 // a stretch of edge with `tiles[i]`.
 pub type Patch { pub readonly tiles: List<Tile>, pub readonly neighbors: List<List<Size>> }
-  claim @neighbors.size == @tiles.size and are_mutual(@neighbors)
+  claim are_neighbor_lists(@neighbors, @tiles.map(tile => tile.corners))
 
 // Returns Penrose's tiling by "kite" and "dart". Their sides are 1 and the golden ratio long.
 pub fn kite_and_dart() -> Tiling { from_built_in(built_in.kite_and_dart()) }
@@ -54,6 +54,8 @@ fn from_built_in(shapes: [Shape]) -> Tiling {
 
 // Returns every tile that touches the window, even if only at a point.
 pub fn Tiling.patch(self, window: Window) -> Patch {
+  claim result.neighbors == neighbor_lists(result.tiles.map(tile => tile.corners))
+
   tiles = @hierarchy.tiles_touching(window).map(found => @to_tile(found))
   neighbors = neighbor_lists(tiles.map(tile => tile.corners))
   Patch { tiles, neighbors }

@@ -1,5 +1,7 @@
 // How the edges of several simple polygons lie against each other.
 
+part twins
+
 import ../exact/point { Point }
 import ./polygon
 
@@ -12,24 +14,16 @@ data Span { edge: Edge, left: Point, right: Point }
 // Returns each pair of edges that have more than a point in common, once. The polygons' insides
 // mustn't overlap.
 pub fn overlapping(polygons: [List<Point>]) -> List<(Edge, Edge)> {
-  // Most edges have the same two ends as one other, and then no third edge can overlap them.
-  var pairs = List<(Edge, Edge)>(), ids = Map<Point, Size>(), unmatched = Map<(Size, Size), Edge>()
-  for index, corners in polygons {
-    corner_ids = corners.map(corner => ids.get_or_insert(corner, ids.size))
-    for corner, start in corner_ids {
-      end = corner_ids[(corner + 1) % corners.size]
-      ends = (min(start, end), max(start, end))
-      edge = Edge { polygon: index, corner }
-      if unmatched.swap_remove(ends) is some(twin) {
-        pairs.push((twin, edge))
-      } else {
-        unmatched[ends] = edge
-      }
+  claim every a: Edge {
+    every b: Edge {
+      if are_twins(polygons, a, b) { result.has((a, b)) or result.has((b, a)) }
     }
   }
 
+  // Most edges have the same two ends as one other, and then no third edge can overlap them.
+  (pairs, unmatched) = match_ends(polygons)
   var lines = Lines {}
-  for _, edge in unmatched {
+  for edge in unmatched {
     corners = polygons[edge.polygon]
     lines.add(edge, corners[edge.corner], polygon.edge_end(corners, edge.corner))
   }

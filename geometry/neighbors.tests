@@ -1,5 +1,5 @@
 import ../exact/samples { hairs, offsets }
-import ./grid { box, ell }
+import ./grid { box, ell, outline }
 
 test "polygons that meet only at a corner aren't neighbors" {
   squares = [box(0, 0, 1, 1), box(1, 1, 2, 2), box(2, 0, 3, 1), box(4, 0, 5, 1)]
@@ -33,4 +33,9 @@ test "bricks with a hair between their rows aren't neighbors" {
   lower = box(0, 0, 2, 1).map(corner => corner.plus(offset))
   upper = each(box(0, 1, 2, 2), box(1, 1, 3, 2)).map(corner => corner.plus(offset).plus(lift))
   expect neighbor_lists([lower, upper]).all(list => list.is_empty())
+}
+
+test "an outline that doubles back along itself isn't its own neighbor" {
+  spiked = outline([(0, 0), (2, 0), (3, 0), (2, 0), (2, 2)])
+  expect neighbor_lists([spiked, box(0, -1, 2, 0)]) == [[1], [0]]
 }
