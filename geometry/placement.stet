@@ -12,6 +12,8 @@ pub fn Placement.in_place() -> Placement {
 // Returns the placement that takes each of a simple polygon's corners to the matching one of `to`,
 // or none if `to` isn't a copy of it.
 pub fn Placement.matching(from: [Point], to: [Point]) -> Placement? {
+  claim if result is some(found) { found.place_all(from) == to }
+
   if to.size != from.size or to[0] == to[1] { return none }
   for is_mirrored in [false, true] {
     start = mirror_if(is_mirrored, from[0])

@@ -29,13 +29,41 @@ pub type Rule {
   pub readonly tile_outlines: List<List<Point>>,
 }
   claim every shape in @shapes { area_of_children(shape) == polygon.area(shape.corners) }
+  claim every shape in @shapes { polygon.is_simple(shape.corners) }
+  claim every shape in @shapes { is_filled(shape) }
+  claim @cuts.size == @shapes.size
+    and every i, pieces in @cuts { are_cut_from(pieces, @shapes[i], @shapes) }
+  claim are_shrunk_alike(@cuts)
+
+// Each piece is the shape that its child names, and lies just where that child was drawn.
+spec fn are_cut_from(pieces: [Piece], parent: Shape, shapes: [Shape]) -> Bool {
+  pieces.size == parent.children.size and every i, piece in pieces {
+    piece.shape < shapes.size
+      and shapes[piece.shape].name == parent.children[i].shape
+      and piece.placement.place_all(shapes[piece.shape].corners) == parent.children[i].corners
+  }
+}
+
+// Every child of every shape has the first one's scale, which is less than 1.
+spec fn are_shrunk_alike(cuts: [List<Piece>]) -> Bool {
+  if cuts.size == 0 or cuts[0].size == 0 { return false }
+  scale = cuts[0][0].placement.area_scale()
+  scale.minus(Point.at(1, 0)).x_sign() < 0 and every pieces in cuts {
+    every piece in pieces { piece.placement.area_scale() == scale }
+  }
+}
 
 pub fn Rule.new(shapes: [Shape]) -> Rule fails Refusal {
   claim if succeeds { result.shapes == shapes }
+  claim if succeeds and shapes.any(shape => shape.half_of is not none) {
+    check_halves(result) returned _
+  }
 
   if shapes.is_empty() { fail :no_shapes }
   var indexes = Map<Text, Size>()
   for index, shape in shapes {
+    invariant every name, at in indexes { at < shapes.size and shapes[at].name == name }
+
     if indexes.has(shape.name) { fail :repeated_name(shape.name) }
     if not polygon.is_simple(shape.corners) { fail :bad_outline(shape.name) }
     indexes[shape.name] = index
@@ -76,6 +104,9 @@ fn area_of_children(shape: Shape) -> Point {
 
 // Works out which shape each child is a copy of, and how it's placed.
 fn cut(parent: Shape, shapes: [Shape], indexes: Map<Text, Size>) -> List<Piece> fails Refusal {
+  proved require every name, at in indexes { at < shapes.size and shapes[at].name == name }
+  claim if succeeds { are_cut_from(result, parent, shapes) }
+
   var pieces = List<Piece>()
   for index, child in parent.children {
     shape = indexes.get(child.shape) else fail :unknown_shape(parent.name, index)
@@ -89,6 +120,8 @@ fn cut(parent: Shape, shapes: [Shape], indexes: Map<Text, Size>) -> List<Piece> 
 
 // If children shrank at different rates, tiles would get ever larger or smaller across the plane.
 fn check_scales(shapes: [Shape], cuts: [List<Piece>]) fails Refusal {
+  claim succeeds == are_shrunk_alike(cuts)
+
   scale = cuts[0][0].placement.area_scale()  // A shape has area, so by now it has a child.
   for shape, pieces in cuts {
     if pieces.find_where(piece => piece.placement.area_scale() != scale) is some(index) {
@@ -101,7 +134,11 @@ fn check_scales(shapes: [Shape], cuts: [List<Piece>]) fails Refusal {
 
 // The right total area isn't enough, since an overlap can make up for a gap.
 fn check_fit(shape: Shape) fails Refusal {
-  if not edges.fill_exactly(shape.children.map(child => child.corners), shape.corners) {
-    fail :bad_fit(shape.name)
-  }
+  claim succeeds == is_filled(shape)
+
+  if not is_filled(shape) { fail :bad_fit(shape.name) }
+}
+
+fn is_filled(shape: Shape) -> Bool {
+  edges.fill_exactly(shape.children.map(child => child.corners), shape.corners)
 }
