@@ -55,6 +55,7 @@ fn from_built_in(shapes: [Shape]) -> Tiling {
 // Returns every tile that touches the window, even if only at a point.
 pub fn Tiling.patch(self, window: Window) -> Patch {
   claim result.neighbors == neighbor_lists(result.tiles.map(tile => tile.corners))
+  claim every tile in result.tiles { tile.address.level == 0 and @has(tile) }
 
   tiles = @hierarchy.tiles_touching(window).map(found => @to_tile(found))
   neighbors = neighbor_lists(tiles.map(tile => tile.corners))
@@ -63,7 +64,14 @@ pub fn Tiling.patch(self, window: Window) -> Patch {
 
 // Returns the tile that has this address, or none if there isn't one. An ancestor's address gives
 // a larger copy of one of the rule's shapes, so the parent of a "kite" may be a "half dart".
-pub fn Tiling.tile(self, address: Address) -> Tile? { @to_tile(try @hierarchy.find(address)) }
+pub fn Tiling.tile(self, address: Address) -> Tile? {
+  claim if result is some(tile) { tile.address == address and @has(tile) }
+  claim every tile: Tile {
+    if tile.address == address and @has(tile) { result == tile }
+  }
+
+  @to_tile(try @hierarchy.find(address))
+}
 
 // Returns all the tiles that share a stretch of edge with this one, in any window. It returns none
 // if the address is an ancestor's, or isn't in this tiling.
@@ -83,5 +91,31 @@ fn Tiling.to_tile(self, found: Found) -> Tile {
     shape: if is_tile { drawn.tile_name() } else { drawn.name },
     is_mirrored: placement.is_mirrored,
     corners: placement.place_all(outline),
+  }
+}
+
+// Whether the tile is the one that its address leads to. No window comes into that.
+spec fn Tiling.has(self, tile: Tile) -> Bool {
+  found = @hierarchy.named(tile.address) else return false
+  @to_tile(found) returns _ and @to_tile(found) == tile
+}
+
+// An address is the same tile in any two windows.
+pub proof fn windows_agree(tiling: Tiling, first: Window, second: Window) {
+  claim if tiling.patch(first) returns one and tiling.patch(second) returns other {
+    every a in one.tiles {
+      every b in other.tiles {
+        if a.address == b.address { a == b }
+      }
+    }
+  }
+}
+
+// The address that a patch gives a tile finds that tile again.
+pub proof fn address_finds_tile(tiling: Tiling, window: Window, address: Address) {
+  claim if tiling.patch(window) returns patch and tiling.tile(address) returns found {
+    every tile in patch.tiles {
+      if tile.address == address { found == tile }
+    }
   }
 }

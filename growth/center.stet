@@ -70,6 +70,8 @@ pub fn Center.child_number(self, level: Int) -> Size { @cycle[level.floor_mod(@c
 // out the first steps, for as long as they only lead to a smaller central piece.
 pub fn Center.address(self, level: Size, path: [Size]) -> Address {
   claim result.level == level and result.path == @shortened(level, path)
+  claim @is_shortest(level, result.path)
+  claim if @is_shortest(level, path) { result.path == path }
 
   var skipped = 0
   while skipped < path.size and path[skipped] == @child_number(level + path.size - skipped - 1) {
@@ -77,6 +79,11 @@ pub fn Center.address(self, level: Size, path: [Size]) -> Address {
   }
 
   Address { level, path: path[skipped..] }
+}
+
+// Whether the path's first step, if it has one, leaves the central pieces.
+pub spec fn Center.is_shortest(self, level: Size, path: [Size]) -> Bool {
+  path.size == 0 or path[0] != @cycle[(level + path.size - 1) % @cycle.size].child
 }
 
 spec fn Center.shortened(self, level: Size, path: [Size]) -> [Size] {

@@ -1,5 +1,7 @@
 // The endless family tree of a rule's pieces, of which only the part in a window is ever built.
 
+part lineage
+
 import ../exact/point { Point }
 import ../geometry/window { Window, contact }
 import ../rules/rule { Piece, Rule }
@@ -13,7 +15,7 @@ pub data Found { address: Address, piece: Piece }
 
 // A piece that's waiting to be looked at. `is_within` means that its parent is wholly in the
 // window.
-data Pending { piece: Piece, path: List<Size>, is_within: Bool }
+data Pending { address: Address, piece: Piece, is_within: Bool }
 
 pub fn Hierarchy.new(take rule: Rule) -> Hierarchy {
   center = Center.new(rule)
@@ -23,6 +25,8 @@ pub fn Hierarchy.new(take rule: Rule) -> Hierarchy {
 // Returns a piece for each tile that touches the window. A tile that's made of halves is stood for
 // by the half that isn't mirrored, even if the window only touches the other.
 pub fn Hierarchy.tiles_touching(self, window: Window) -> List<Found> {
+  claim every found in result { found.address.level == 0 and @named(found.address) == found }
+
   var tiles = List<Found>(), seams = Set<Point>(), other_seams = List<Point>()
   for found in take @pieces_touching(window) {
     if @is_other_half(found.piece) {
@@ -46,10 +50,23 @@ pub fn Hierarchy.tiles_touching(self, window: Window) -> List<Found> {
 
 // Returns the tile or ancestor that has this address, if there is one.
 pub fn Hierarchy.find(self, address: Address) -> Found? {
+  claim result == @named(address)
+
   if @center.address(address.level, address.path) != address { return none }
   var piece = @center.tile(@rule)
-  for level in 0..address.level + address.path.size { piece = @center.parent(@rule, piece, level) }
-  for child in address.path { piece = try @rule.children(piece).get(child) }
+  for level in 0..address.level + address.path.size {
+    invariant @central(level) == piece
+
+    piece = @center.parent(@rule, piece, level)
+  }
+
+  for done, child in address.path {
+    invariant @descendant(address.level + address.path.size, address.path[..done]) == piece
+
+    proof dead_end(self, address.level + address.path.size, address.path, done + 1)
+    piece = try @rule.children(piece).get(child)
+  }
+
   if address.level == 0 and @is_other_half(piece) { none } else { Found { address, piece } }
 }
 
@@ -65,26 +82,67 @@ fn Hierarchy.seam_middle(self, half: Piece) -> Point {
 
 // Returns the pieces of level 0 that touch the window. Only a piece that touches it is subdivided.
 fn Hierarchy.pieces_touching(self, window: Window) -> List<Found> {
-  var root = @center.tile(@rule), height: Size = 0
-  while contact(window, @rule.corners(root)) is not :surrounding {
-    root = @center.parent(@rule, root, height)
-    height += 1
+  claim every found in result { found.address.level == 0 and @is_at_address(found) }
+  claim every found in result { @is_in_view(found.address, window) }
+  claim before Rule.children(_, parent) {
+    any address: Address {
+      @piece_at(address) == parent and @is_in_view(address, window)
+    }
   }
 
+  central = @central_pieces_around(window)
+  top = Address { level: central.size - 1, path: [] }
   var found = List<Found>()
-  var pending: List<Pending> = [Pending { piece: root, path: [], is_within: false }]
+  var pending: List<Pending> = [
+    Pending { address: top, piece: central[top.level], is_within: false },
+  ]
   while pending.pop() is some(next) {
+    invariant every each in found {
+      each.address.level == 0 and @is_at_address(each) and @is_in_view(each.address, window)
+    }
+
+    invariant every each in pending {
+      each.address.level < central.size and @is_sound(each, window)
+    }
+
     relation = if next.is_within { :within } else { contact(window, @rule.corners(next.piece)) }
     if relation is :apart { continue }
-    if next.path.size == height {
-      found.push(Found { address: @center.address(0, next.path), piece: next.piece })
+    prove @is_in_view(next.address, window)
+    prove @piece_at(next.address) == next.piece
+    if next.address.level == 0 {
+      found.push(Found { address: next.address, piece: next.piece })
       continue
     }
 
     for child, piece in reverse @rule.children(next.piece) {
-      pending.push(Pending { piece, path: next.path + [child], is_within: relation is :within })
+      invariant every each in pending {
+        each.address.level < central.size and @is_sound(each, window)
+      }
+
+      address = @center.address(next.address.level - 1, copy next.address.path + [child])
+      pending.push(Pending {
+        // Cutting gives the same central piece, but this way `find` is seen to agree.
+        piece: if address.path.is_empty() { central[address.level] } else { piece },
+        address,
+        is_within: relation is :within,
+      })
     }
   }
 
   found
+}
+
+// Returns the central pieces, from the tile up to the first that surrounds the window.
+fn Hierarchy.central_pieces_around(self, window: Window) -> List<Piece> {
+  claim result.size > 0 and every level, piece in result { @central(level) == piece }
+  claim contact(window, @rule.corners(result[result.size - 1])) is :surrounding
+
+  var pieces: List<Piece> = [@center.tile(@rule)]
+  while contact(window, @rule.corners(pieces[pieces.size - 1])) is not :surrounding {
+    invariant pieces.size > 0 and every level, piece in pieces { @central(level) == piece }
+
+    pieces.push(@center.parent(@rule, pieces[pieces.size - 1], pieces.size - 1))
+  }
+
+  pieces
 }
