@@ -56,6 +56,17 @@ fn from_built_in(shapes: [Shape]) -> Tiling {
 pub fn Tiling.patch(self, window: Window) -> Patch {
   claim result.neighbors == neighbor_lists(result.tiles.map(tile => tile.corners))
   claim every tile in result.tiles { tile.address.level == 0 and @has(tile) }
+  claim every i, a in result.tiles {
+    every j, b in result.tiles {
+      if a.address == b.address { i == j }
+    }
+  }
+
+  claim every address: Address {
+    if @hierarchy.should_find(address, window) {
+      any tile in result.tiles { tile.address == address }
+    }
+  }
 
   tiles = @hierarchy.tiles_touching(window).map(found => @to_tile(found))
   neighbors = neighbor_lists(tiles.map(tile => tile.corners))
@@ -76,6 +87,12 @@ pub fn Tiling.tile(self, address: Address) -> Tile? {
 // Returns all the tiles that share a stretch of edge with this one, in any window. It returns none
 // if the address is an ancestor's, or isn't in this tiling.
 pub fn Tiling.neighbors_of(self, address: Address) -> List<Tile>? {
+  claim if result is some(neighbors) {
+    every tile in neighbors { tile.address != address and @has(tile) }
+  }
+
+  claim if address.level == 0 and @tile(address) returns some(_) { result is not none }
+
   if address.level > 0 { return none }
   patch = @patch(Window.around((try @tile(address)).corners))
   own = patch.tiles.find_where(tile => tile.address == address) else panic("a tile touches itself")

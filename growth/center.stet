@@ -81,6 +81,11 @@ pub fn Center.address(self, level: Size, path: [Size]) -> Address {
   Address { level, path: path[skipped..] }
 }
 
+// This is `child_number` for proofs, whose levels have no limit.
+pub spec fn Center.central_step(self, level: Int) -> Size {
+  @cycle[level.floor_mod(@cycle.size)].child
+}
+
 // Whether the path's first step, if it has one, leaves the central pieces.
 pub spec fn Center.is_shortest(self, level: Size, path: [Size]) -> Bool {
   path.size == 0 or path[0] != @cycle[(level + path.size - 1) % @cycle.size].child

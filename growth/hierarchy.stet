@@ -1,12 +1,12 @@
 // The endless family tree of a rule's pieces, of which only the part in a window is ever built.
 
-part lineage
+part lineage, search_proof
 
 import ../exact/point { Point }
 import ../geometry/window { Window, contact }
 import ../rules/rule { Piece, Rule }
 import ./address { Address }
-import ./center { Center }
+import ./center { Center, address_ignores_start }
 
 pub type Hierarchy { pub readonly rule: Rule, center: Center }
 
@@ -26,26 +26,60 @@ pub fn Hierarchy.new(take rule: Rule) -> Hierarchy {
 // by the half that isn't mirrored, even if the window only touches the other.
 pub fn Hierarchy.tiles_touching(self, window: Window) -> List<Found> {
   claim every found in result { found.address.level == 0 and @named(found.address) == found }
+  claim are_distinct(result)
+  claim every tile: Address {
+    if @should_find(tile, window) {
+      any found in result { found.address == tile }
+    }
+  }
 
+  // The only other places that it looks are the seams of halves that touch the window.
+  claim before Hierarchy.pieces_touching(_, searched) {
+    searched == window or any half in @pieces_touching(window) {
+      @seam_of(half.piece) is some(middle) and searched == Window.around([middle])
+    }
+  }
+
+  pieces = @pieces_touching(window)
+  spec touching = pieces
   var tiles = List<Found>(), seams = Set<Point>(), other_seams = List<Point>()
-  for found in take @pieces_touching(window) {
+  for done, found in take pieces {
+    invariant @are_recorded(tiles, seams) and @are_sorted_out(touching[..done], tiles, other_seams)
+
     if @is_other_half(found.piece) {
+      prove @named(found.address) is none
       other_seams.push(@seam_middle(found.piece))
     } else {
       if @rule.shapes[found.piece.shape].is_half() { seams.add(@seam_middle(found.piece)) }
+      prove if @seam_of(found.piece) is some(middle) { seams.has(middle) }
+      prove @named(found.address) == found
+      prove every tile in tiles { tile.address != found.address }
       tiles.push(found)
     }
   }
 
+  spec direct = tiles
   for middle in other_seams {
+    invariant @are_recorded(tiles, seams) and direct.is_prefix_of(tiles)
+
     if seams.has(middle) { continue }
-    halves = @pieces_touching(Window.around([middle]))
-    tiles.push(
-      halves.first_where(half => not @is_other_half(half.piece)) else panic("halves pair up")
-    )
+    seams.add(middle)
+    tiles.push(@unmirrored_half_at(middle))
   }
 
   tiles
+}
+
+// Returns the half that stands for the tile whose seam has this middle.
+fn Hierarchy.unmirrored_half_at(self, middle: Point) -> Found {
+  claim result.address.level == 0 and @named(result.address) == result
+  claim @seam_of(result.piece) == middle
+
+  @pieces_touching(Window.around([middle])).first_where(found => {
+    @rule.shapes[found.piece.shape].is_half()
+      and not @is_other_half(found.piece)
+      and @seam_middle(found.piece) == middle
+  }) else panic("halves pair up")
 }
 
 // Returns the tile or ancestor that has this address, if there is one.
@@ -82,8 +116,13 @@ fn Hierarchy.seam_middle(self, half: Piece) -> Point {
 
 // Returns the pieces of level 0 that touch the window. Only a piece that touches it is subdivided.
 fn Hierarchy.pieces_touching(self, window: Window) -> List<Found> {
-  claim every found in result { found.address.level == 0 and @is_at_address(found) }
-  claim every found in result { @is_in_view(found.address, window) }
+  claim @are_found(result, window) and are_distinct(result)
+  claim every tile: Address {
+    if @is_tile_address(tile) and @is_reached(tile, window) {
+      any found in result { found.address == tile }
+    }
+  }
+
   claim before Rule.children(_, parent) {
     any address: Address {
       @piece_at(address) == parent and @is_in_view(address, window)
@@ -97,13 +136,8 @@ fn Hierarchy.pieces_touching(self, window: Window) -> List<Found> {
     Pending { address: top, piece: central[top.level], is_within: false },
   ]
   while pending.pop() is some(next) {
-    invariant every each in found {
-      each.address.level == 0 and @is_at_address(each) and @is_in_view(each.address, window)
-    }
-
-    invariant every each in pending {
-      each.address.level < central.size and @is_sound(each, window)
-    }
+    invariant @are_found(found, window) and @are_pending(pending, central.size, window)
+    invariant @holds_each_tile_once(found, pending, window)
 
     relation = if next.is_within { :within } else { contact(window, @rule.corners(next.piece)) }
     if relation is :apart { continue }
@@ -114,14 +148,17 @@ fn Hierarchy.pieces_touching(self, window: Window) -> List<Found> {
       continue
     }
 
-    for child, piece in reverse @rule.children(next.piece) {
-      invariant every each in pending {
-        each.address.level < central.size and @is_sound(each, window)
-      }
+    children = @rule.children(next.piece)
+    proof children_hold_tiles(self, next.address, children.size)
+    for child, piece in reverse children {
+      invariant @are_pending(pending, central.size, window)
+      invariant @holds_each_tile_once_while_cutting(next.address, child, found, pending, window)
 
       address = @center.address(next.address.level - 1, copy next.address.path + [child])
+      proof child_holds_its_tiles(self, next.address, child, address)
       pending.push(Pending {
-        // Cutting gives the same central piece, but this way `find` is seen to agree.
+        // A central piece comes from the climb, as it does in `find`, so that they agree whatever
+        // the arithmetic does. Cutting gives the same one.
         piece: if address.path.is_empty() { central[address.level] } else { piece },
         address,
         is_within: relation is :within,
@@ -129,6 +166,7 @@ fn Hierarchy.pieces_touching(self, window: Window) -> List<Found> {
     }
   }
 
+  proof counted_once(found)
   found
 }
 

@@ -1,9 +1,12 @@
-// What an address means, whatever the window. The claims in hierarchy.stet are in these terms.
+// What an address means, whatever the window, and which pieces a window should show. The claims in
+// hierarchy.stet are in these terms. A piece is none here if the code that makes it doesn't return.
 
 part of hierarchy
 
 // Returns the piece that the address names. A tile's mirrored half has no name.
 pub spec fn Hierarchy.named(self, address: Address) -> Found? {
+  opaque
+
   piece = try @piece_at(address)
   found = Found { address, piece }
   if not @is_at_address(found) or (address.level == 0 and @is_other_half(piece)) {
@@ -51,6 +54,10 @@ spec fn descends(inner: Address, outer: Address) -> Bool {
   generations >= 0 and outer.path == inner.path[..max(inner.path.size - generations, 0)]
 }
 
+spec fn Hierarchy.is_tile_address(self, address: Address) -> Bool {
+  address.level == 0 and @center.is_shortest(0, address.path)
+}
+
 // Whether `contact` says that the piece touches the window, or that an ancestor is wholly in it.
 spec fn Hierarchy.is_in_view(self, address: Address, window: Window) -> Bool {
   (@piece_at(address) is some(piece) and contact(window, @rule.corners(piece)) is not :apart)
@@ -65,18 +72,73 @@ spec fn Hierarchy.is_inside(self, address: Address, window: Window) -> Bool {
   }
 }
 
-spec fn Hierarchy.is_sound(self, pending: Pending, window: Window) -> Bool {
-  @is_at_address(Found { address: pending.address, piece: pending.piece })
-    and if pending.is_within { @is_inside(pending.address, window) }
+// Whether `contact` says that the piece and each of its ancestors touch the window, and it descends
+// from each central piece that surrounds the window. That's so of any piece that touches it.
+spec fn Hierarchy.is_reached(self, address: Address, window: Window) -> Bool {
+  @piece_at(address) is not none
+    and (every outer: Address {
+      if descends(address, outer) and @piece_at(outer) is some(piece) {
+        contact(window, @rule.corners(piece)) is not :apart
+      }
+    })
+    and every height: Size {
+      if @central(height) is some(piece) and contact(window, @rule.corners(piece)) is :surrounding {
+        address.path.size <= height
+      }
+    }
 }
 
-// If the first steps of a path lead nowhere, so does the whole path.
-proof fn dead_end(hierarchy: Hierarchy, height: Int, path: [Size], steps: Int) {
-  require 0 <= steps <= path.size
+pub spec fn Hierarchy.should_find(self, tile: Address, window: Window) -> Bool {
+  tile.level == 0 and @named(tile) is not none and @is_reached(tile, window)
+}
 
-  claim if hierarchy.descendant(height, path[..steps]) is none {
-    hierarchy.descendant(height, path) is none
+spec fn are_distinct(pieces: [Found]) -> Bool {
+  every i, a in pieces {
+    every j, b in pieces {
+      if a.address == b.address { i == j }
+    }
+  }
+}
+
+// Whichever central ancestor a search starts from, the path to a piece shortens to its name.
+pub proof fn name_ignores_start(hierarchy: Hierarchy, address: Address, longer: [Size]) {
+  spec extra = longer.size - address.path.size
+
+  require hierarchy.named(address) is not none, extra >= 0 and longer[extra..] == address.path
+  require every i in 0..extra {
+    longer[i] == hierarchy.center.child_number(address.level + longer.size - i - 1)
   }
 
-  if steps < path.size { dead_end(hierarchy, height, path[..path.size - 1], steps) }
+  claim hierarchy.center.address(address.level, longer) == address
+
+  address_ignores_start(hierarchy.center, address.level, address.path, longer)
+}
+
+// An address records its chain of parents: its last step says which child of its parent it is.
+pub proof fn parent_has_child(hierarchy: Hierarchy, address: Address) {
+  claim if hierarchy.named(address) is some(child)
+      and address.path.last() is some(number)
+      and address.parent() returns above {
+    hierarchy.named(above) is some(parent)
+      and hierarchy.rule.children(parent.piece).get(number) == child.piece
+  }
+}
+
+// These are pieces of level 0 that are in view, each with its own address.
+spec fn Hierarchy.are_found(self, pieces: [Found], window: Window) -> Bool {
+  every found in pieces {
+    found.address.level == 0 and @is_at_address(found) and @is_in_view(found.address, window)
+  }
+}
+
+// Returns the middle of a half's seam, or none for a whole tile.
+spec fn Hierarchy.seam_of(self, piece: Piece) -> Point? {
+  opaque
+
+  shape = try @rule.shapes.get(piece.shape)
+  if shape.half_of is not none and @seam_middle(piece) returns _ {
+    @seam_middle(piece)
+  } else {
+    none
+  }
 }
