@@ -3,9 +3,10 @@
 
 import big
 
+import ./factors { euclid_step, have_same_factors, int_gcd, is_gcd, signs_ignored }
+
 type Beyond = big.Integer where it.to_int() is none
 
-// Each number has only one form, so `==` compares values.
 pub type Whole = small(Int) | large(Box<Beyond>)
 
 Whole is Shown {
@@ -91,9 +92,39 @@ pub fn Whole.over(self, divisor: Whole) -> Whole {
 
 // Returns the greatest common divisor, which is never negative.
 pub fn Whole.gcd(self, other: Whole) -> Whole {
+  claim is_gcd(result.value(), @value(), other.value())
+
   if self is :small(a) and other is :small(b) and min(a, b) > Int.min_value() {
+    proof int_gcd(a, b)
     return :small(a.gcd(b))
   }
 
-  Whole.from_big(@to_big().magnitude.gcd(other.to_big().magnitude).to_integer())
+  proof signs_ignored(@value(), other.value())
+  Whole.from_big(euclid(@to_big().magnitude, other.to_big().magnitude).to_integer())
+}
+
+// big has a gcd of its own, but that one isn't proved.
+fn euclid(take first: big.Nat, take second: big.Nat) -> big.Nat {
+  claim is_gcd(result.value(), (old first).value(), (old second).value())
+
+  var a = first, b = second
+  loop {
+    invariant have_same_factors(a.value(), b.value(), (old first).value(), (old second).value())
+
+    if a.to_u64() is some(x) and b.to_u64() is some(y) and max(x, y) <= Int.max_value() {
+      proof int_gcd(Int(x), Int(y))
+      return big.Nat.from_u64(u64(Int(x).gcd(Int(y))))
+    }
+
+    division = a.div_rem(b) else return a
+    proof euclid_step(a.value(), b.value(), division.quotient.value(), division.remainder.value())
+    a = replace(edit b, take division.remainder)
+  }
+}
+
+// Each number has only one form, so `==` compares values.
+pub proof fn equals_by_value(a: Whole, b: Whole) {
+  claim (a == b) == (a.value() == b.value())
+
+  if a is :large(x) and b is :large(y) { x.value.equals_by_value(y.value) }
 }

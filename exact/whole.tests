@@ -15,3 +15,14 @@ test "small numbers agree with big ones" (a: Int, b: Int) {
   expect Whole.small(a).times(:small(b)) == Whole.from_big(x.mul(y))
   expect Whole.small(a).gcd(:small(b)).to_big().magnitude == x.magnitude.gcd(y.magnitude)
 }
+
+test "a gcd beyond an Int agrees with big's own" (a: [Int; 2], b: [Int; 3], common: [Int; 2]) {
+  (x, y) = (product(a).times(product(common)), product(b).times(product(common)))
+  expect x.gcd(y).to_big() == x.to_big().magnitude.gcd(y.to_big().magnitude).to_integer()
+}
+
+fn product(factors: [Int]) -> Whole {
+  var total = Whole.small(1)
+  for factor in factors { total = total.times(:small(factor)) }
+  total
+}
