@@ -83,3 +83,132 @@ pub proof fn int_gcd(a: Int, b: Int) {
 }
 
 pub proof fn signs_ignored(a: Int, b: Int) { claim have_same_factors(max(a, -a), max(b, -b), a, b) }
+
+spec fn divides_all(factor: Int, first: Int, rest: [Int]) -> Bool {
+  divides(factor, first) and every number in rest { divides(factor, number) }
+}
+
+// Whether the numbers have no common factor but 1.
+pub spec fn are_coprime(first: Int, rest: [Int]) -> Bool {
+  opaque
+
+  every factor: Factor {
+    if divides_all(factor.value, first, rest) { factor.value == 1 }
+  }
+}
+
+pub spec fn is_gcd_of_all(gcd: Int, first: Int, rest: [Int]) -> Bool {
+  gcd > 0 and divides_all(gcd, first, rest) and every factor: Factor {
+    if divides_all(factor.value, first, rest) { divides(factor.value, gcd) }
+  }
+}
+
+pub proof fn one_is_coprime(rest: [Int]) { claim are_coprime(1, rest) }
+
+pub proof fn gcd_of_none(first: Int) {
+  require first > 0
+
+  claim is_gcd_of_all(first, first, [])
+}
+
+// Once a gcd is down to 1, it stays there.
+pub proof fn gcd_of_one_more(before: Int, after: Int, first: Int, rest: [Int], done: Int) {
+  require 0 <= done < rest.size, is_gcd_of_all(before, first, rest[..done])
+  require (before == 1 and after == 1) or is_gcd(after, before, rest[done])
+
+  claim is_gcd_of_all(after, first, rest[..done + 1])
+
+  multiple(after, 1, after)
+  multiple(after, 0, 0)
+  prove Factor { value: after }.value == after
+  prove divides(after, before) and divides(after, rest[done])
+  transitive(after, before, first)
+  prove every number in rest[..done] { divides(after, number) } by {
+    transitive(after, before, number)
+  }
+}
+
+pub proof fn gcd_leaves_coprime(
+  gcd: Int,
+  first: Int,
+  rest: [Int],
+  first_left: Int,
+  rest_left: [Int],
+) {
+  require is_gcd_of_all(gcd, first, rest), first_left * gcd == first
+  require rest_left.size == rest.size and every i, number in rest { rest_left[i] * gcd == number }
+
+  claim are_coprime(first_left, rest_left)
+
+  prove every factor: Factor {
+    if divides_all(factor.value, first_left, rest_left) { factor.value == 1 }
+  } by {
+    larger = Factor { value: factor.value * gcd }
+    scaled(factor.value, first_left, gcd)
+    prove every i, number in rest { divides(larger.value, number) } by {
+      scaled(factor.value, rest_left[i], gcd)
+    }
+
+    prove divides_all(larger.value, first, rest)
+    prove divides(larger.value, gcd)
+    quotient(larger.value, gcd)
+  }
+}
+
+proof fn scaled(factor: Int, number: Int, scale: Int) {
+  require divides(factor, number), scale > 0
+
+  claim divides(factor * scale, number * scale)
+
+  quotient(factor, number)
+  multiple(factor * scale, number / factor, number * scale)
+}
+
+// Fractions that are in lowest terms together have the least denominator that they can have.
+pub proof fn least_denominator(lowest: Int, numerators: [Int], other: Int) {
+  decreases other
+  require lowest > 0, other > 0, are_coprime(lowest, numerators)
+  require every number in numerators { divides(lowest, number * other) }
+
+  claim lowest <= other
+
+  (times, left) = (lowest / other, lowest % other)
+  if other < lowest and left > 0 {
+    prove every number in numerators { divides(lowest, number * left) } by {
+      multiple(lowest, number, number * lowest)
+      combination(lowest, number * lowest, number * other, -times)
+      prove number * left == number * lowest + -times * (number * other)
+    }
+
+    least_denominator(lowest, numerators, left)
+  } else if other < lowest {
+    common = Factor { value: times }
+    multiple(times, other, lowest)
+    prove every number in numerators { divides(times, number) } by {
+      quotient(lowest, number * other)
+      prove number == times * (number * other / lowest)
+      multiple(times, number * other / lowest, number)
+    }
+
+    prove divides_all(common.value, lowest, numerators)
+  }
+}
+
+// There's one way to write a list of fractions in lowest terms over one denominator.
+pub proof fn lowest_terms_are_unique(a: Int, over_a: [Int], b: Int, over_b: [Int]) {
+  require a > 0, b > 0, are_coprime(a, over_a), are_coprime(b, over_b)
+  require over_a.size == over_b.size and every i, number in over_a { number * b == over_b[i] * a }
+
+  claim a == b and over_a == over_b
+
+  prove every i, number in over_a { divides(a, number * b) } by {
+    multiple(a, over_b[i], number * b)
+  }
+
+  prove every i, number in over_b { divides(b, number * a) } by {
+    multiple(b, over_a[i], number * a)
+  }
+
+  least_denominator(a, over_a, b)
+  least_denominator(b, over_b, a)
+}

@@ -4,13 +4,14 @@
 // of a full turn. That covers the corners of every regular polygon, and so the golden ratio and
 // every square root of a whole number. (In other words, it's an element of a cyclotomic field.)
 
-part coordinates
+part coordinates, form
 
 import big { Integer }
 import math { tau }
 
 import ./cosine
-import ./whole { Whole }
+import ./factors { Factor, divides }
+import ./whole { Whole, equals_by_value }
 
 pub type Positive = Int where it >= 1
 
@@ -19,7 +20,11 @@ data Step { heading: Int, length: Whole }
 
 // Each point has only one form, so `==` compares values: the steps are sorted by heading, none has
 // length 0 or a redundant heading (see `remove_redundant`), and both fractions are in lowest terms.
+// The claims cover all but the redundant headings. See `has_one_form` in form.stet.
 pub type Point { headings: Positive, steps: List<Step>, denominator: Whole }
+  claim @denominator.value() > 0 and are_in_order(@steps, @headings)
+  claim factors.are_coprime(@headings, headings_of(@steps))
+  claim factors.are_coprime(@denominator.value(), lengths_of(@steps))
 
 pub Point is Equal
 
@@ -39,7 +44,10 @@ fn step_text(step: Step, headings: Positive) -> Text {
   "{step.length} turn({step.heading / common}/{headings / common})"
 }
 
-pub fn Point.zero() -> Point { Point { headings: 1, steps: [], denominator: :small(1) } }
+pub fn Point.zero() -> Point {
+  proof factors.one_is_coprime([])
+  Point { headings: 1, steps: [], denominator: :small(1) }
+}
 
 // Returns the point (x / over, y / over).
 pub fn Point.at(x: Int, y: Int, over: Positive = 1) -> Point {
@@ -117,6 +125,8 @@ fn Point.conjugate(self, factor: Int) -> Point {
 }
 
 fn Point.scaled_by_wholes(self, numerator: Whole, denominator: Whole) -> Point {
+  proved require denominator.value() > 0
+
   if numerator.is_zero() { return Point.zero() }
   steps = @steps.map(step => Step { heading: step.heading, length: step.length.times(numerator) })
   in_lowest_terms(@headings, steps, @denominator.times(denominator))
@@ -127,10 +137,17 @@ fn Point.scaled_by_wholes(self, numerator: Whole, denominator: Whole) -> Point {
 fn Point.plus_multiple(self, other: Point, multiple: Whole) -> Point {
   headings = least_common_multiple(@headings, other.headings)
   (stride, other_stride) = (headings / @headings, headings / other.headings)
+  prove stride >= 1 and @headings * stride == headings
+  prove other_stride >= 1 and other.headings * other_stride == headings
   (factor, other_factor) = (other.denominator, @denominator.times(multiple))
   var steps = List<Step>(), i = 0, j = 0
   while i < @steps.size or j < other.steps.size {
     decreases @steps.size - i + other.steps.size - j
+    invariant i <= @steps.size and j <= other.steps.size and are_in_order(steps, headings)
+    invariant every step in steps {
+      (i == @steps.size or step.heading < @steps[i].heading * stride)
+        and (j == other.steps.size or step.heading < other.steps[j].heading * other_stride)
+    }
 
     mine = if i < @steps.size { @steps[i].heading * stride } else { headings }
     theirs = if j < other.steps.size { other.steps[j].heading * other_stride } else { headings }
@@ -153,6 +170,8 @@ fn Point.plus_multiple(self, other: Point, multiple: Whole) -> Point {
 
 // Makes a point from one length for each of `lengths.size` evenly spaced headings.
 fn from_lengths(take lengths: List<Whole>, take denominator: Whole) -> Point {
+  proved require denominator.value() > 0
+
   var rest = lengths.size
   for prime in 2..=lengths.size {
     if rest == 1 { break }
@@ -169,6 +188,8 @@ fn from_lengths(take lengths: List<Whole>, take denominator: Whole) -> Point {
 
   var steps = List<Step>()
   for heading, length in lengths {
+    invariant are_in_order(steps, heading)
+
     if not length.is_zero() { steps.push(Step { heading, length }) }
   }
 
@@ -197,20 +218,86 @@ fn remove_redundant(edit lengths: [Whole], prime: Int, power: Int) {
 }
 
 fn in_lowest_terms(headings: Positive, take steps: List<Step>, take denominator: Whole) -> Point {
-  var stride = headings, common = denominator
-  for step in steps {
-    if stride != 1 { stride = stride.gcd(step.heading) }
-    if common != :small(1) { common = common.gcd(step.length) }
+  proved require denominator.value() > 0 and are_in_order(steps, headings)
+  claim result.steps.size == (old steps).size and every i, step in old steps {
+    result.steps[i].heading * headings == step.heading * result.headings
+      and result.steps[i].length.value() * (old denominator).value()
+        == step.length.value() * result.denominator.value()
   }
 
-  if stride == 1 and common == :small(1) { return Point { headings, steps, denominator } }
-  for edit step in steps {
+  proof factors.gcd_of_none(headings)
+  proof factors.gcd_of_none(denominator.value())
+  var stride = headings, common = denominator
+  for done, step in steps {
+    invariant factors.is_gcd_of_all(stride, headings, headings_of(steps)[..done])
+    invariant factors.is_gcd_of_all(common.value(), denominator.value(), lengths_of(steps)[..done])
+
+    proof factors.int_gcd(stride, step.heading)
+    proof factors.gcd_of_one_more(
+      stride,
+      if stride != 1 { stride.gcd(step.heading) } else { 1 },
+      headings,
+      headings_of(steps),
+      done,
+    )
+    spec before = common.value()
+    if stride != 1 { stride = stride.gcd(step.heading) }
+    if common != :small(1) { common = common.gcd(step.length) }
+    proof factors.gcd_of_one_more(
+      before,
+      common.value(),
+      denominator.value(),
+      lengths_of(steps),
+      done,
+    )
+  }
+
+  spec given = steps
+  if stride == 1 and common == :small(1) {
+    proof factors.gcd_leaves_coprime(1, headings, headings_of(steps), headings, headings_of(steps))
+    proof factors.gcd_leaves_coprime(
+      1,
+      denominator.value(),
+      lengths_of(steps),
+      denominator.value(),
+      lengths_of(steps),
+    )
+    return Point { headings, steps, denominator }
+  }
+
+  for done, edit step in steps {
+    invariant steps.size == given.size and steps[done..] == given[done..]
+    invariant every i in 0..done {
+      steps[i].heading * stride == given[i].heading
+        and steps[i].length.value() * common.value() == given[i].length.value()
+    }
+
+    proof factors.quotient(stride, headings_of(given)[done])
+    prove divides(common.value(), lengths_of(given)[done])
     step = Step { heading: step.heading / stride, length: step.length.over(common) }
   }
 
-  Point { headings: headings / stride, steps, denominator: denominator.over(common) }
+  reduced = denominator.over(common)
+  proof factors.quotient(stride, headings)
+  proof factors.gcd_leaves_coprime(
+    stride,
+    headings,
+    headings_of(given),
+    headings / stride,
+    headings_of(steps),
+  )
+  proof factors.gcd_leaves_coprime(
+    common.value(),
+    denominator.value(),
+    lengths_of(given),
+    reduced.value(),
+    lengths_of(steps),
+  )
+  Point { headings: headings / stride, steps, denominator: reduced }
 }
 
 fn least_common_multiple(a: Positive, b: Positive) -> Positive {
+  claim result % a == 0 and result % b == 0
+
   if a == b { a } else { a / a.gcd(b) * b }
 }

@@ -3,7 +3,9 @@
 
 import big
 
-import ./factors { euclid_step, have_same_factors, int_gcd, is_gcd, signs_ignored }
+import ./factors {
+  divides, euclid_step, quotient, have_same_factors, int_gcd, is_gcd, signs_ignored,
+}
 
 type Beyond = big.Integer where it.to_int() is none
 
@@ -83,6 +85,10 @@ pub fn Whole.over(self, divisor: Whole) -> Whole {
 
   claim if divisor.value() > 0 {
     0 <= @value() - result.value() * divisor.value() < divisor.value()
+  }
+
+  claim if divides(divisor.value(), @value()) { result.value() * divisor.value() == @value() } by {
+    quotient(divisor.value(), @value())
   }
 
   if self is :small(a) and divisor is :small(b) and b > 0 { return :small(a.floor_div(b)) }
