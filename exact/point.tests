@@ -99,3 +99,62 @@ test "the extreme floats are exact too" {
   expect extreme.x() == F64.max_value() and extreme.y() == 5.0e-324
   expect extreme.scaled(-2).x() == -F64.infinity()
 }
+
+// The turns by nths span a space whose dimension is the count of numbers up to n that are coprime
+// to it. If they're all written with just that many headings, then none of those is redundant.
+test "the turns by each part of a circle are written with no heading to spare" {
+  for parts in List.filled_by(120, i => i + 1) + [128, 180, 210, 243, 385] {
+    var used = Set<Int>()
+    for count in 0..parts {
+      point = Point.turn(count, parts)
+      angle = tau * F64(count) / F64(parts)
+      expect (point.x() - angle.cos()).hypot(point.y() - angle.sin()) < 1.0e-10
+      expect parts % point.headings == 0 and has_only_kept_headings(point)
+      for step in point.steps { used.add(step.heading * (parts / point.headings)) }
+    }
+
+    var dimension = 0
+    for count in 1..=parts {
+      if count.gcd(parts) == 1 { dimension += 1 }
+    }
+
+    expect used.size == dimension
+  }
+}
+
+test "arithmetic brings no redundant heading back" (first: Sample, second: Sample) {
+  (a, b) = (first.point(), second.point())
+  results = [a.plus(b), a.minus(b), a.times(b), a.mirrored(), a.scaled(-2, 3), a.over(b) else a]
+  expect results.all(point => has_only_kept_headings(point))
+}
+
+// A heading is kept if a turn by it is written as that one step.
+fn has_only_kept_headings(point: Point) -> Bool {
+  point.steps.all(step => {
+    unit = Point.turn(step.heading, point.headings)
+    unit.steps is [only]
+      and only.length == :small(1)
+      and only.heading * point.headings == step.heading * unit.headings
+  })
+}
+
+test "sums of a regular polygon's corners are equal exactly when they're in the same place" {
+  sides = each(8, 9, 10, 12)
+  var by_place = Map<(Int, Int), Point>(), points = Set<Point>()
+  for chosen in 0..1 << sides {
+    var sum = Point.zero(), x = 0.0, y = 0.0
+    for corner in 0..sides {
+      if ((chosen >> corner) & 1) == 0 { continue }
+      sum = sum.plus(Point.turn(corner, sides))
+      x += (tau * F64(corner) / F64(sides)).cos()
+      y += (tau * F64(corner) / F64(sides)).sin()
+    }
+
+    expect by_place.get_or_insert((millionths(x), millionths(y)), sum) == sum
+    points.add(sum)
+  }
+
+  expect points.size == by_place.size
+}
+
+fn millionths(number: F64) -> Int { (number * 1.0e6).round().to_int() else panic("it's small") }

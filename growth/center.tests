@@ -13,7 +13,8 @@ fn square(name: Str, child_shape: Str) -> Shape {
 }
 
 test "each central piece is a child of the next, and they spread in every direction" {
-  rule = Rule.new(each(built_in.chair(), [square("a", "b"), square("b", "c"), square("c", "a")]))
+  squares = [square("a", "b"), square("b", "c"), square("c", "a")]
+  rule = Rule.new(each(built_in.chair(), built_in.kite_and_dart(), built_in.rhombus(), squares))
   center = Center.new(rule)
   var piece = center.tile(rule)
   for level in 0..24 {
