@@ -39,3 +39,9 @@ test "an outline that doubles back along itself isn't its own neighbor" {
   spiked = outline([(0, 0), (2, 0), (3, 0), (2, 0), (2, 2)])
   expect neighbor_lists([spiked, box(0, -1, 2, 0)]) == [[1], [0]]
 }
+
+test "a long edge has a neighbor for each short one along it" {
+  row = List.filled_by(12, i => box(i - 1, 1, i, 2))
+  lists = neighbor_lists([box(0, 0, 10, 1)] + row)
+  expect lists[0].sorted() == [2, 3, 4, 5, 6, 7, 8, 9, 10, 11]
+}

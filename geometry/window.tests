@@ -71,3 +71,21 @@ test "a window fits around points that are a hair apart" {
   expect window.lower_left == Point.at(-1, -1).times(gap).plus(offset)
   expect window.upper_right == Point.at(1, 1).times(gap).plus(offset)
 }
+
+test "a window's sides are exactly the floats that it was given" (xs: [F64; 2], ys: [F64; 2]) {
+  (left, right, bottom, top) = (xs[0], xs[1], ys[0], ys[1])
+  if not (xs[..] + ys).all(side => side.is_finite()) {
+    expect Window.new(left, bottom, right, top) fails :not_finite
+  } else if left > right or bottom > top {
+    expect Window.new(left, bottom, right, top) fails :inside_out
+  } else {
+    window = Window.new(left, bottom, right, top)
+    expect Point.from_floats(left, bottom) == window.lower_left
+    expect Point.from_floats(right, top) == window.upper_right
+  }
+}
+
+test "a side at 0.1 is at that float, which is just past a tenth" {
+  tenth = Point.at(3602879701896397, 3602879701896397, over: 1 << 55)
+  expect Window.new(0.1, 0.1, 0.1, 0.1) == Window.around([tenth])
+}

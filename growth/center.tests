@@ -40,3 +40,9 @@ test "an address starts where its path leaves the central pieces" {
   expect center.address(1, [1, 3, 2]).path == [2]
   expect center.address(0, [1, 1, 3]).path == [1, 1, 3]
 }
+
+// Users save addresses, so the choice mustn't change from one version to the next.
+test "of two shapes that each divide into themselves, the first is central" {
+  rule = Rule.new([square("a", "a"), square("b", "b")])
+  expect Center.new(rule).tile(rule).shape == 0
+}

@@ -53,3 +53,14 @@ test "the built-in tilings keep their addresses" {
 
   expect found.join(", ") == "kite /1/0/0/1/2/1/1/0/1, thick /1/2/0/1/1/0/2/1/2/1, chair /0/2/2/0/3"
 }
+
+test "custom tilings keep their addresses too" {
+  spot = Window.new(10.3, -7.6, 10.3, -7.6)
+  found = [System.pinwheel, :sphinx, :sevenths, :mixed].map(system => {
+    tile = system.tiling().patch(spot).tiles[0]
+    "{tile.shape} {tile.address}"
+  })
+
+  expect found.join(", ")
+    == "triangle /2/1/4/1/1, sphinx /1/1/0/1, triangle /0/1/2/2/3/3, square /2/0/0/2/3/2"
+}
