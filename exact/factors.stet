@@ -21,65 +21,32 @@ pub spec fn have_same_factors(a: Int, b: Int, c: Int, d: Int) -> Bool {
   }
 }
 
-pub proof fn multiple(factor: Int, times: Int, number: Int) {
+proof fn multiple(factor: Int, times: Int, number: Int) {
   require factor > 0, number == factor * times
 
   claim divides(factor, number) and number / factor == times
 }
 
-pub proof fn quotient(factor: Int, number: Int) {
+proof fn quotient(factor: Int, number: Int) {
   require divides(factor, number)
 
   claim factor > 0 and number == factor * (number / factor)
 }
 
-pub proof fn combination(factor: Int, a: Int, b: Int, times: Int) {
-  claim if divides(factor, a) and divides(factor, b) { divides(factor, a + times * b) } by {
-    quotient(factor, a)
-    quotient(factor, b)
-    multiple(factor, a / factor + times * (b / factor), a + times * b)
-  }
-}
-
-pub proof fn transitive(a: Int, b: Int, c: Int) {
-  claim if divides(a, b) and divides(b, c) { divides(a, c) } by {
-    quotient(a, b)
-    quotient(b, c)
-    multiple(a, b / a * (c / b), c)
-  }
+proof fn combination(factor: Int, a: Int, b: Int, times: Int) {
+  claim if divides(factor, a) and divides(factor, b) { divides(factor, a + times * b) }
 }
 
 pub proof fn euclid_step(a: Int, b: Int, times: Int, remainder: Int) {
   require a == times * b + remainder
 
   claim have_same_factors(b, remainder, a, b)
-
-  prove every factor: Factor {
-    (divides(factor.value, b) and divides(factor.value, remainder))
-      == (divides(factor.value, a) and divides(factor.value, b))
-  } by {
-    combination(factor.value, remainder, b, times)
-    combination(factor.value, a, b, -times)
-  }
 }
 
 pub proof fn int_gcd(a: Int, b: Int) {
   require Int.min_value() < a <= Int.max_value(), Int.min_value() < b <= Int.max_value()
 
   claim is_gcd(a.gcd(b), a, b)
-
-  prove every factor: Factor {
-    if divides(factor.value, a.gcd(b)) { divides(factor.value, a) and divides(factor.value, b) }
-  } by {
-    transitive(factor.value, a.gcd(b), a)
-    transitive(factor.value, a.gcd(b), b)
-  }
-
-  prove every factor: Factor {
-    if divides(factor.value, a) and divides(factor.value, b) { divides(factor.value, a.gcd(b)) }
-  } by {
-    cases factor.value <= Int.max_value()
-  }
 }
 
 pub proof fn signs_ignored(a: Int, b: Int) { claim have_same_factors(max(a, -a), max(b, -b), a, b) }
@@ -103,14 +70,6 @@ pub spec fn is_gcd_of_all(gcd: Int, first: Int, rest: [Int]) -> Bool {
   }
 }
 
-pub proof fn one_is_coprime(rest: [Int]) { claim are_coprime(1, rest) }
-
-pub proof fn gcd_of_none(first: Int) {
-  require first > 0
-
-  claim is_gcd_of_all(first, first, [])
-}
-
 // Once a gcd is down to 1, it stays there.
 pub proof fn gcd_of_one_more(before: Int, after: Int, first: Int, rest: [Int], done: Int) {
   require 0 <= done < rest.size, is_gcd_of_all(before, first, rest[..done])
@@ -120,38 +79,31 @@ pub proof fn gcd_of_one_more(before: Int, after: Int, first: Int, rest: [Int], d
 
   multiple(after, 1, after)
   multiple(after, 0, 0)
-  prove Factor { value: after }.value == after
-  prove divides(after, before) and divides(after, rest[done])
-  transitive(after, before, first)
-  prove every number in rest[..done] { divides(after, number) } by {
-    transitive(after, before, number)
-  }
 }
 
-pub proof fn gcd_leaves_coprime(
-  gcd: Int,
-  first: Int,
-  rest: [Int],
-  first_left: Int,
-  rest_left: [Int],
-) {
-  require is_gcd_of_all(gcd, first, rest), first_left * gcd == first
-  require rest_left.size == rest.size and every i, number in rest { rest_left[i] * gcd == number }
+// Whether the divisor goes into all the numbers, and leaves them with no common factor.
+pub spec fn leaves_coprime(divisor: Int, first: Int, rest: [Int]) -> Bool {
+  divisor > 0
+    and first / divisor * divisor == first
+    and (every number in rest { number / divisor * divisor == number })
+    and are_coprime(first / divisor, rest.map(number => number / divisor))
+    and if divisor == 1 { are_coprime(first, rest) }
+}
 
-  claim are_coprime(first_left, rest_left)
+pub proof fn gcd_leaves_coprime(gcd: Int, first: Int, rest: [Int]) {
+  require is_gcd_of_all(gcd, first, rest)
 
+  claim leaves_coprime(gcd, first, rest)
+
+  (first_left, rest_left) = (first / gcd, rest.map(number => number / gcd))
+  quotient(gcd, first)
+  prove every i, number in rest { rest_left[i] * gcd == number } by { quotient(gcd, number) }
   prove every factor: Factor {
     if divides_all(factor.value, first_left, rest_left) { factor.value == 1 }
   } by {
     larger = Factor { value: factor.value * gcd }
     scaled(factor.value, first_left, gcd)
-    prove every i, number in rest { divides(larger.value, number) } by {
-      scaled(factor.value, rest_left[i], gcd)
-    }
-
-    prove divides_all(larger.value, first, rest)
-    prove divides(larger.value, gcd)
-    quotient(larger.value, gcd)
+    prove every i, number in rest { divides(larger.value, number) }
   }
 }
 
@@ -159,13 +111,10 @@ proof fn scaled(factor: Int, number: Int, scale: Int) {
   require divides(factor, number), scale > 0
 
   claim divides(factor * scale, number * scale)
-
-  quotient(factor, number)
-  multiple(factor * scale, number / factor, number * scale)
 }
 
 // Fractions that are in lowest terms together have the least denominator that they can have.
-pub proof fn least_denominator(lowest: Int, numerators: [Int], other: Int) {
+proof fn least_denominator(lowest: Int, numerators: [Int], other: Int) {
   decreases other
   require lowest > 0, other > 0, are_coprime(lowest, numerators)
   require every number in numerators { divides(lowest, number * other) }
@@ -200,14 +149,6 @@ pub proof fn lowest_terms_are_unique(a: Int, over_a: [Int], b: Int, over_b: [Int
   require over_a.size == over_b.size and every i, number in over_a { number * b == over_b[i] * a }
 
   claim a == b and over_a == over_b
-
-  prove every i, number in over_a { divides(a, number * b) } by {
-    multiple(a, over_b[i], number * b)
-  }
-
-  prove every i, number in over_b { divides(b, number * a) } by {
-    multiple(b, over_a[i], number * a)
-  }
 
   least_denominator(a, over_a, b)
   least_denominator(b, over_b, a)

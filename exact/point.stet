@@ -10,7 +10,7 @@ import big { Integer }
 import math { tau }
 
 import ./cosine
-import ./factors { Factor, divides }
+import ./factors
 import ./whole { Whole, equals_by_value }
 
 pub type Positive = Int where it >= 1
@@ -44,10 +44,7 @@ fn step_text(step: Step, headings: Positive) -> Text {
   "{step.length} turn({step.heading / common}/{headings / common})"
 }
 
-pub fn Point.zero() -> Point {
-  proof factors.one_is_coprime([])
-  Point { headings: 1, steps: [], denominator: :small(1) }
-}
+pub fn Point.zero() -> Point { Point { headings: 1, steps: [], denominator: :small(1) } }
 
 // Returns the point (x / over, y / over).
 pub fn Point.at(x: Int, y: Int, over: Positive = 1) -> Point {
@@ -188,8 +185,6 @@ fn from_lengths(take lengths: List<Whole>, take denominator: Whole) -> Point {
 
   var steps = List<Step>()
   for heading, length in lengths {
-    invariant are_in_order(steps, heading)
-
     if not length.is_zero() { steps.push(Step { heading, length }) }
   }
 
@@ -225,75 +220,28 @@ fn in_lowest_terms(headings: Positive, take steps: List<Step>, take denominator:
         == step.length.value() * result.denominator.value()
   }
 
-  proof factors.gcd_of_none(headings)
-  proof factors.gcd_of_none(denominator.value())
+  spec given = steps
   var stride = headings, common = denominator
   for done, step in steps {
-    invariant factors.is_gcd_of_all(stride, headings, headings_of(steps)[..done])
-    invariant factors.is_gcd_of_all(common.value(), denominator.value(), lengths_of(steps)[..done])
+    invariant are_gcds(stride, common, headings, denominator, steps[..done])
 
-    proof factors.int_gcd(stride, step.heading)
-    proof factors.gcd_of_one_more(
-      stride,
-      if stride != 1 { stride.gcd(step.heading) } else { 1 },
-      headings,
-      headings_of(steps),
-      done,
-    )
-    spec before = common.value()
+    spec before = (stride, common)
     if stride != 1 { stride = stride.gcd(step.heading) }
     if common != :small(1) { common = common.gcd(step.length) }
-    proof factors.gcd_of_one_more(
-      before,
-      common.value(),
-      denominator.value(),
-      lengths_of(steps),
-      done,
-    )
+    proof gcds_of_one_more(before, (stride, common), headings, denominator, steps, done)
   }
 
-  spec given = steps
-  if stride == 1 and common == :small(1) {
-    proof factors.gcd_leaves_coprime(1, headings, headings_of(steps), headings, headings_of(steps))
-    proof factors.gcd_leaves_coprime(
-      1,
-      denominator.value(),
-      lengths_of(steps),
-      denominator.value(),
-      lengths_of(steps),
-    )
-    return Point { headings, steps, denominator }
-  }
-
+  proof dividing_gives_lowest_terms(stride, common, headings, denominator, given)
+  if stride == 1 and common == :small(1) { return Point { headings, steps, denominator } }
   for done, edit step in steps {
-    invariant steps.size == given.size and steps[done..] == given[done..]
-    invariant every i in 0..done {
-      steps[i].heading * stride == given[i].heading
-        and steps[i].length.value() * common.value() == given[i].length.value()
-    }
+    invariant are_divided(steps[..done], given[..done], stride, common)
 
-    proof factors.quotient(stride, headings_of(given)[done])
-    prove divides(common.value(), lengths_of(given)[done])
     step = Step { heading: step.heading / stride, length: step.length.over(common) }
   }
 
-  reduced = denominator.over(common)
-  proof factors.quotient(stride, headings)
-  proof factors.gcd_leaves_coprime(
-    stride,
-    headings,
-    headings_of(given),
-    headings / stride,
-    headings_of(steps),
-  )
-  proof factors.gcd_leaves_coprime(
-    common.value(),
-    denominator.value(),
-    lengths_of(given),
-    reduced.value(),
-    lengths_of(steps),
-  )
-  Point { headings: headings / stride, steps, denominator: reduced }
+  prove headings_of(steps) == headings_of(given).map(heading => heading / stride)
+  prove lengths_of(steps) == lengths_of(given).map(length => length / common.value())
+  Point { headings: headings / stride, steps, denominator: denominator.over(common) }
 }
 
 fn least_common_multiple(a: Positive, b: Positive) -> Positive {

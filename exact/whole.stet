@@ -3,9 +3,7 @@
 
 import big
 
-import ./factors {
-  divides, euclid_step, quotient, have_same_factors, int_gcd, is_gcd, signs_ignored,
-}
+import ./factors { divides, euclid_step, have_same_factors, int_gcd, is_gcd, signs_ignored }
 
 type Beyond = big.Integer where it.to_int() is none
 
@@ -87,9 +85,7 @@ pub fn Whole.over(self, divisor: Whole) -> Whole {
     0 <= @value() - result.value() * divisor.value() < divisor.value()
   }
 
-  claim if divides(divisor.value(), @value()) { result.value() * divisor.value() == @value() } by {
-    quotient(divisor.value(), @value())
-  }
+  claim if divides(divisor.value(), @value()) { result.value() * divisor.value() == @value() }
 
   if self is :small(a) and divisor is :small(b) and b > 0 { return :small(a.floor_div(b)) }
   division = @to_big().div_rem_floor(divisor.to_big()) else panic("the divisor isn't zero")

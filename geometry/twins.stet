@@ -114,7 +114,6 @@ fn number_corners(polygons: [List<Point>]) -> List<List<Size>> {
 
     var row = List<Size>()
     for done, corner in corners {
-      invariant are_distinct(ids)
       invariant every i, earlier in rows { is_numbered(earlier, polygons[i], ids) }
       invariant is_numbered(row, corners[..done], ids)
 
