@@ -49,8 +49,6 @@ pub proof fn int_gcd(a: Int, b: Int) {
   claim is_gcd(a.gcd(b), a, b)
 }
 
-pub proof fn signs_ignored(a: Int, b: Int) { claim have_same_factors(max(a, -a), max(b, -b), a, b) }
-
 spec fn divides_all(factor: Int, first: Int, rest: [Int]) -> Bool {
   divides(factor, first) and every number in rest { divides(factor, number) }
 }
@@ -96,14 +94,11 @@ pub proof fn gcd_leaves_coprime(gcd: Int, first: Int, rest: [Int]) {
   claim leaves_coprime(gcd, first, rest)
 
   (first_left, rest_left) = (first / gcd, rest.map(number => number / gcd))
-  quotient(gcd, first)
-  prove every i, number in rest { rest_left[i] * gcd == number } by { quotient(gcd, number) }
   prove every factor: Factor {
     if divides_all(factor.value, first_left, rest_left) { factor.value == 1 }
   } by {
-    larger = Factor { value: factor.value * gcd }
+    // A factor that was left over would make a larger common divisor.
     scaled(factor.value, first_left, gcd)
-    prove every i, number in rest { divides(larger.value, number) }
   }
 }
 

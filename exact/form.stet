@@ -118,6 +118,7 @@ proof fn dividing_gives_lowest_terms(
       and factors.divides(common.value(), step.length.value())
   }
 
+  // The headings and the lengths are reduced alike.
   factors.gcd_leaves_coprime(stride, headings, headings_of(steps))
   factors.gcd_leaves_coprime(common.value(), denominator.value(), lengths_of(steps))
 }

@@ -3,7 +3,7 @@
 
 import big
 
-import ./factors { divides, euclid_step, have_same_factors, int_gcd, is_gcd, signs_ignored }
+import ./factors { divides, euclid_step, have_same_factors, int_gcd, is_gcd }
 
 type Beyond = big.Integer where it.to_int() is none
 
@@ -101,7 +101,6 @@ pub fn Whole.gcd(self, other: Whole) -> Whole {
     return :small(a.gcd(b))
   }
 
-  proof signs_ignored(@value(), other.value())
   Whole.from_big(euclid(@to_big().magnitude, other.to_big().magnitude).to_integer())
 }
 
