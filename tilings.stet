@@ -45,6 +45,9 @@ pub fn chair() -> Tiling { from_built_in(built_in.chair()) }
 
 // Makes a tiling from your own shapes. Its tiles are the size that the shapes are drawn at.
 pub fn custom(shapes: [Shape]) -> Tiling fails Refusal {
+  // So the claims on Rule are about these shapes, and they're refused unless they pass its checks.
+  claim if succeeds { result.hierarchy.rule.shapes == shapes }
+
   Tiling { hierarchy: Hierarchy.new(Rule.new(shapes)) }
 }
 

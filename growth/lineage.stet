@@ -88,6 +88,7 @@ spec fn Hierarchy.is_reached(self, address: Address, window: Window) -> Bool {
     }
 }
 
+// Whether this is a tile's address, and the piece that it names touches the window.
 pub spec fn Hierarchy.should_find(self, tile: Address, window: Window) -> Bool {
   tile.level == 0 and @named(tile) is not none and @is_reached(tile, window)
 }
