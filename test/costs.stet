@@ -1,6 +1,7 @@
 // Checks that no call costs far more than its input and its answer warrant. The limits are on CPU
 // time, and are about ten times what the work takes, so a busy machine doesn't trip them.
 
+import random
 import tasks
 import tilings { Child, Point, Shape }
 
@@ -31,11 +32,44 @@ fn planks(n: Int) -> List<Shape> {
   self_similar(outline([(0, 0), (n, 0), (n, 1), (0, 1)], 1), children)
 }
 
+// A square, cut into n * n squares.
+fn squares(n: Int) -> List<Shape> {
+  unit = [(0, 0), (1, 0), (1, 1), (0, 1)]
+  children = List.filled_by(n * n, i => outline(unit.map(((x, y)) => (x + i % n, y + i / n)), n))
+  self_similar(outline(unit, 1), children)
+}
+
+// The same rule, with its children in another order.
+fn shuffled(take shapes: List<Shape>) -> List<Shape> {
+  var rng = random.new(1)
+  for edit shape in shapes { rng.shuffle(edit shape.children) }
+  shapes
+}
+
 fn is_accepted(shapes: [Shape]) -> Bool {
   _ = tilings.custom(shapes) catch _ { return false }
   true
 }
 
+// Checking a rule takes time in proportion to its children, whether few, many or all of them touch
+// their parent's outline, and whichever come first.
+fn large_rules_pass() -> List<Bool> {
+  var results = List<Bool>()
+  for (name, rule) in [
+    ("planks", planks(15)),
+    ("planks", planks(45)),
+    ("planks", planks(130)),
+    ("shuffled planks", shuffled(planks(130))),
+    ("squares", squares(130)),
+    ("shuffled squares", shuffled(squares(130))),
+  ] {
+    count = rule[0].children.size
+    results.push(passes("{count} {name}", 1s + 300us * count, () => is_accepted(rule)))
+  }
+
+  results
+}
+
 fn main() -> u8 {
-  if passes("2,025 planks", 2s, () => is_accepted(planks(45))) { 0 } else { 1 }
+  if large_rules_pass().has(false) { 1 } else { 0 }
 }
