@@ -33,22 +33,20 @@ pub fn Center.new(rule: Rule) -> Center {
 }
 
 // Finds the first descendant that's clear of the shape's outline. There is one, since descendants
-// fill the shape and get as small as you like.
+// fill the shape and get as small as you like. Each is tested as soon as it's made, so that no
+// generation is cut before all of it has been tried.
 fn inner_descendant(rule: Rule, shape: Size) -> Descendant {
   var queue = Deque<Descendant>()
   var next = Descendant { piece: Piece { shape, placement: Placement.in_place() }, links: [] }
-  while polygon.outlines_meet(rule.shapes[shape].corners, rule.corners(next.piece)) {
+  loop {
     for child, piece in rule.children(next.piece) {
-      queue.push_back(Descendant {
-        piece,
-        links: next.links + [Link { parent: next.piece.shape, child }],
-      })
+      found = Descendant { piece, links: next.links + [Link { parent: next.piece.shape, child }] }
+      if not polygon.outlines_meet(rule.shapes[shape].corners, rule.corners(piece)) { return found }
+      queue.push_back(found)
     }
 
     next = queue.pop_front() else panic("every shape has a child")
   }
-
-  next
 }
 
 pub fn Center.tile(self, rule: Rule) -> Piece {
