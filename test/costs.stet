@@ -3,7 +3,9 @@
 
 import random
 import tasks
-import tilings { Child, Point, Shape }
+import tilings { Child, Point, Shape, Window }
+
+import ../demo/pinwheel
 
 // Runs the work, and says whether it gave the right answer within the limits.
 fn passes(label: Str, cpu: Duration, work: fn() -> Bool) -> Bool {
@@ -70,6 +72,32 @@ fn large_rules_pass() -> List<Bool> {
   results
 }
 
+fn turned(take shapes: List<Shape>, turn: Point) -> List<Shape> {
+  for edit shape in shapes {
+    shape.corners = shape.corners.map(corner => corner.times(turn))
+    for edit child in shape.children {
+      child.corners = child.corners.map(corner => corner.times(turn))
+    }
+  }
+
+  shapes
+}
+
+// Whether a rule that's drawn at an angle gives its usual tiles around the origin, at that angle.
+fn turns_with_its_rule(shapes: [Shape], turn: Point) -> Bool {
+  window = Window.around([Point.zero()])
+  upright = tilings.custom(shapes) catch _ { return false }
+  slanted = tilings.custom(turned(shapes, turn)) catch _ { return false }
+  upright.patch(window).tiles.map(tile => tile.corners.map(corner => corner.times(turn)))
+    == slanted.patch(window).tiles.map(tile => tile.corners)
+}
+
+fn turned_rules_pass() -> List<Bool> {
+  turn = Point.turn(1234, 36_000)
+  [passes("pinwheel at 12.34 degrees", 3s, () => turns_with_its_rule(pinwheel.shapes(), turn))]
+}
+
 fn main() -> u8 {
-  if large_rules_pass().has(false) { 1 } else { 0 }
+  results = large_rules_pass() + turned_rules_pass()
+  if results.has(false) { 1 } else { 0 }
 }
