@@ -41,6 +41,18 @@ test "points obey the laws of arithmetic" (first: Sample, second: Sample, third:
   expect a.times(b).over(b) == if b.is_zero() { none } else { some(a) }
 }
 
+// Division takes a different path for each way that a divisor can equal some of its conjugates.
+test "a quotient times its divisor is the dividend, whatever turns the divisor is made of" {
+  for parts in List.filled_by(40, i => i + 1) + [60, 63, 64, 105] {
+    (unit, dividend) = (Point.turn(1, parts), Point.turn(1, 3).plus(Point.at(2, 1)))
+    lopsided = unit.plus(Point.turn(3, parts).scaled(2)).plus(Point.at(4, 0))
+    level = lopsided.plus(lopsided.mirrored())
+    for divisor in [unit, lopsided, level, level.times(unit), level.times(Point.at(0, 1))] {
+      expect dividend.over(divisor)?.times(divisor) == dividend
+    }
+  }
+}
+
 test "nothing overflows" {
   huge = Point.at(Int.max_value(), Int.min_value(), over: 3)
   expect huge.times(huge).times(huge).over(huge.times(huge)) == huge

@@ -6,6 +6,7 @@ import tasks
 import tilings { Child, Point, Shape, Window }
 
 import ../demo/pinwheel
+import ../rules/built_in
 
 // Runs the work, and says whether it gave the right answer within the limits.
 fn passes(label: Str, cpu: Duration, work: fn() -> Bool) -> Bool {
@@ -92,9 +93,22 @@ fn turns_with_its_rule(shapes: [Shape], turn: Point) -> Bool {
     == slanted.patch(window).tiles.map(tile => tile.corners)
 }
 
+// A point's cost may grow with the denominator of its angle, but only in proportion.
 fn turned_rules_pass() -> List<Bool> {
-  turn = Point.turn(1234, 36_000)
-  [passes("pinwheel at 12.34 degrees", 3s, () => turns_with_its_rule(pinwheel.shapes(), turn))]
+  var results = List<Bool>()
+  for (name, rule) in [
+    ("pinwheel", pinwheel.shapes()),
+    ("chair", built_in.chair()),
+    ("kite and dart", built_in.kite_and_dart()),
+  ] {
+    for (parts, whole) in [(7, 360), (123, 3600), (1234, 36_000), (1, 4096)] {
+      results.push(passes("{name} at {parts}/{whole} of a turn", 4s + 100us * whole, () => {
+        turns_with_its_rule(rule, Point.turn(parts, whole))
+      }))
+    }
+  }
+
+  results
 }
 
 fn main() -> u8 {
