@@ -92,15 +92,22 @@ pub fn Point.times(self, other: Point) -> Point {
 pub fn Point.over(self, divisor: Point) -> Point? {
   if divisor.is_zero() { return none }
 
-  // A number times all of its conjugates is rational, which is easy to divide by.
-  var conjugates = Point.at(1, 0)
-  for factor in 2..divisor.headings {
-    if factor.gcd(divisor.headings) == 1 {
-      conjugates = conjugates.times(divisor.conjugate(factor))
+  // The divisor is multiplied by conjugates until it's rational, which is easy to divide by. The
+  // product of all those that one factor leads to is its own conjugate by that factor, and stays
+  // so. The mirror image comes first, since it undoes a turn by any angle at once.
+  var conjugates = Point.at(1, 0), norm = copy divisor
+  for factor in reverse 2..divisor.headings {
+    if norm.headings == 1 { break }
+    if factor.gcd(divisor.headings) != 1 { continue }
+    var conjugate = norm.conjugate(factor)
+    while conjugate != norm {
+      conjugates = conjugates.times(conjugate)
+      conjugate = conjugate.conjugate(factor)
     }
+
+    norm = divisor.times(conjugates)
   }
 
-  norm = divisor.times(conjugates)
   [only] = norm.steps else panic("a norm is rational and isn't zero")
 
   // The norm's numerator may be negative, and its square isn't.
@@ -118,7 +125,7 @@ fn Point.conjugate(self, factor: Int) -> Point {
     lengths[(step.heading * factor).floor_mod(@headings)] = step.length
   }
 
-  from_lengths(lengths, @denominator)
+  from_lengths(lengths, copy @denominator)
 }
 
 fn Point.scaled_by_wholes(self, numerator: Whole, denominator: Whole) -> Point {
