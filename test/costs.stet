@@ -3,7 +3,7 @@
 
 import random
 import tasks
-import tilings { Child, Point, Shape, Window }
+import tilings { Child, Point, Shape, Tiling, Window }
 
 import ../demo/pinwheel
 import ../rules/built_in
@@ -111,7 +111,18 @@ fn turned_rules_pass() -> List<Bool> {
   results
 }
 
+// Whether the window has tiles, and its last one can be found again by its address.
+fn has_tiles(tiling: Tiling, left: F64, bottom: F64, right: F64, top: F64) -> Bool {
+  window = Window.new(left, bottom, right, top) catch _ { return false }
+  tiling.patch(window).tiles.last() is some(tile) and tiling.tile(tile.address) == tile
+}
+
+fn extreme_windows_pass() -> List<Bool> {
+  far = 1.0e300
+  [passes("a point at 10^300", 9s, () => has_tiles(tilings.kite_and_dart(), far, far, far, far))]
+}
+
 fn main() -> u8 {
-  results = large_rules_pass() + turned_rules_pass()
+  results = large_rules_pass() + turned_rules_pass() + extreme_windows_pass()
   if results.has(false) { 1 } else { 0 }
 }
