@@ -117,9 +117,33 @@ fn has_tiles(tiling: Tiling, left: F64, bottom: F64, right: F64, top: F64) -> Bo
   tiling.patch(window).tiles.last() is some(tile) and tiling.tile(tile.address) == tile
 }
 
+// A window's sides may be any floats. A point costs about as much for each digit of its distance,
+// and a side that's very nearly 0 costs little more than any other.
 fn extreme_windows_pass() -> List<Bool> {
-  far = 1.0e300
-  [passes("a point at 10^300", 9s, () => has_tiles(tilings.kite_and_dart(), far, far, far, far))]
+  var results = List<Bool>()
+  for (name, tiling) in [
+    ("kite and dart", tilings.kite_and_dart()),
+    ("rhombus", tilings.rhombus()),
+    ("chair", tilings.chair()),
+    ("pinwheel", pinwheel.tiling()),
+  ] {
+    for (digits, x, y) in [
+      (20, 1.0e20, -3.0e19),
+      (100, -1.0e100, 0.1),
+      (300, 1.0e300, 1.0e300),
+      (308, 5.0e-324, -F64.max_value()),
+    ] {
+      results.push(passes("{name} at 10^{digits}", 2s + 50ms * digits, () => {
+        has_tiles(tiling, x, y, x, y)
+      }))
+    }
+
+    results.push(passes("{name} from 10^-300", 4s, () => {
+      has_tiles(tiling, 1.0e-300, -1.0e-300, 100, 100)
+    }))
+  }
+
+  results
 }
 
 fn main() -> u8 {
