@@ -6,11 +6,39 @@ import big { Integer }
 // so this many extra bits absorb all the rounding.
 const guard_bits = 64
 
+// A far window needs the same few cosines for every sign, so the common ones are worked out when
+// the package is built. They cover the regular polygons with 3, 4, 5, 6, 8, 10 and 12 sides, and
+// have enough bits for the largest and smallest floats.
+const stored_parts = 120
+const stored_bits = 4096
+const stored: List<Integer> = half_circle(stored_parts, stored_bits)
+
 // Returns, for each numerator, the cosine of `numerator / denominator` of a turn, times 2^bits.
 // Each is off by less than 2.
 internal fn cosines(numerators: [Int], denominator: Int, bits: Size) -> List<Integer> {
   require denominator >= 1
 
+  are_stored = numerators.all(numerator => numerator * stored_parts % denominator == 0)
+  if not are_stored or bits > stored_bits { return from_series(numerators, denominator, bits) }
+  numerators.map(numerator => {
+    parts = (numerator * stored_parts / denominator).floor_mod(stored_parts)
+    stored[min(parts, stored_parts - parts)].shr(stored_bits - bits)
+  })
+}
+
+// Returns the cosines of 0 to `parts / 2` parts of a turn. A series for each would slow the build,
+// so each comes from the two before it. The nth is then off by at most 3 n^2 units.
+fn half_circle(parts: Int, bits: Size) -> List<Integer> {
+  working_bits = bits + guard_bits
+  var values = from_series([0, 1], parts, working_bits)
+  for n in 2..=parts / 2 {
+    values.push(values[1].mul(values[n - 1]).shr(working_bits - 1).sub(values[n - 2]))
+  }
+
+  values.map(value => value.shr(guard_bits))
+}
+
+fn from_series(numerators: [Int], denominator: Int, bits: Size) -> List<Integer> {
   working_bits = bits + guard_bits
   turn = full_turn(working_bits)
   numerators.map(numerator => {
