@@ -99,6 +99,21 @@ test "signs and sizes are right where floats would cancel out" {
   }
 }
 
+// n times the root of 2, less the nearest whole number, loses about as many digits as n has. The
+// quotient that it's compared with loses none.
+test "coordinates have 11 digits, however many a float would lose" {
+  root_two = Point.turn(1, 8).plus(Point.turn(-1, 8))
+  var n = 1
+  while n < 1_000_000_000 {
+    nearest = (F64(n) * 2.0.sqrt()).round().to_int() else panic("it's small")
+    expected = F64(2 * n * n - nearest * nearest) / (F64(n) * 2.0.sqrt() + F64(nearest))
+    point = root_two.scaled(n).minus(Point.at(nearest, 0))
+    expect (point.x() / expected - 1.0).abs() < 1.0e-11
+    expect (point.times(Point.at(0, 1)).y() / expected - 1.0).abs() < 1.0e-11
+    n += 1 + n / 100
+  }
+}
+
 test "a float becomes exactly that point" (x: F64, y: F64) {
   point = Point.from_floats(x, y)
   expect (point is not none) == (x.is_finite() and y.is_finite())
