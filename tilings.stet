@@ -59,6 +59,10 @@ fn from_built_in(shapes: [Shape]) -> Tiling {
 pub fn Tiling.patch(self, window: Window) -> Patch {
   claim result.neighbors == neighbor_lists(result.tiles.map(tile => tile.corners))
   claim every tile in result.tiles { tile.address.level == 0 and @has(tile) }
+  claim every tile in result.tiles {
+    any found in @hierarchy.tiles_touching(window) { found.address == tile.address }
+  }
+
   claim every i, a in result.tiles {
     every j, b in result.tiles {
       if a.address == b.address { i == j }

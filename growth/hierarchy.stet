@@ -26,6 +26,7 @@ pub fn Hierarchy.new(take rule: Rule) -> Hierarchy {
 // by the half that isn't mirrored, even if the window only touches the other.
 pub fn Hierarchy.tiles_touching(self, window: Window) -> List<Found> {
   claim every found in result { found.address.level == 0 and @named(found.address) == found }
+  claim every found in result { @comes_from(found, @pieces_touching(window)) }
   claim are_distinct(result)
   claim every tile: Address {
     if @should_find(tile, window) {
@@ -61,6 +62,7 @@ pub fn Hierarchy.tiles_touching(self, window: Window) -> List<Found> {
   spec direct = tiles
   for middle in other_seams {
     invariant @are_recorded(tiles, seams) and direct.is_prefix_of(tiles)
+    invariant every tile in tiles { @comes_from(tile, touching) }
 
     if seams.has(middle) { continue }
     seams.add(middle)

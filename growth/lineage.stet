@@ -132,6 +132,13 @@ spec fn Hierarchy.are_found(self, pieces: [Found], window: Window) -> Bool {
   }
 }
 
+// Whether the tile is one of these pieces, or has the same seam as one.
+spec fn Hierarchy.comes_from(self, tile: Found, pieces: [Found]) -> Bool {
+  pieces.has(tile) or any half in pieces {
+    @seam_of(half.piece) is not none and @seam_of(half.piece) == @seam_of(tile.piece)
+  }
+}
+
 // Returns the middle of a half's seam, or none for a whole tile.
 spec fn Hierarchy.seam_of(self, piece: Piece) -> Point? {
   opaque
