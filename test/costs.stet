@@ -1,5 +1,5 @@
 // Checks that no call costs far more than its input and its answer warrant. The limits are on CPU
-// time, and are about ten times what the work takes, so a busy machine doesn't trip them.
+// time, and are five or more times what the work takes, so a busy machine doesn't trip them.
 
 import random
 import tasks
