@@ -66,7 +66,7 @@ fn is_on_outline(corners: [Point], point: Point) -> Bool {
 }
 
 // Whether the point is on the segment, which includes its ends.
-fn is_between(start: Point, end: Point, point: Point) -> Bool {
+pub fn is_between(start: Point, end: Point, point: Point) -> Bool {
   product = start.minus(point).mirrored().times(end.minus(point))
   product.y_sign() == 0 and product.x_sign() <= 0
 }
