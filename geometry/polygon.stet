@@ -11,6 +11,13 @@ pub fn side(start: Point, end: Point, point: Point) -> Int {
   end.minus(start).mirrored().times(point.minus(start)).y_sign()
 }
 
+// Returns the area of the parallelogram that two vectors make, as a point on the x axis. It's
+// negative if the second points to the right of the first.
+pub fn cross_product(first: Point, second: Point) -> Point {
+  product = first.mirrored().times(second)
+  product.minus(product.mirrored()).times(Point.at(0, -1, over: 2))
+}
+
 // Returns the area as a point on the x axis. It's negative if the corners go clockwise.
 pub fn signed_area(corners: [Point]) -> Point {
   var sum = Point.zero()
