@@ -23,7 +23,7 @@ pub fn Span.is_inside(self) -> Bool { @has_area_on_left and @has_area_on_right }
 
 // Returns the segment's spans, in order. The boundary is made of closed loops, in any order, that
 // have the area on their left.
-pub fn split(segment: Segment, boundary: [Segment]) -> List<Span> {
+pub fn split(segment: Segment, boundary: [read Segment]) -> List<Span> {
   // This follows the segment's line from far behind its start, where there's no area.
   var depth = Depth { left: 0, right: 0 }, crossings = List<Crossing>()
   for edge in boundary {

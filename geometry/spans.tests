@@ -2,7 +2,8 @@ import ./grid { ell, outline }
 import ./segment { edges_of }
 
 fn split_by_ell(start: (Int, Int), end: (Int, Int)) -> List<Span> {
-  split(edges_of(outline([start, end]), Point.zero())[0], edges_of(ell(), Point.zero()))
+  edges = edges_of(ell(), Point.zero())
+  split(edges_of(outline([start, end]), Point.zero())[0], edges.map(edge => edge))
 }
 
 // Gives each span's sides, and how many twelfths of the way along it ends.
