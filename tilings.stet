@@ -9,6 +9,7 @@ import ./geometry/neighbors { are_neighbor_lists, neighbor_lists }
 import ./geometry/window as windows
 import ./growth/address as addresses
 import ./growth/hierarchy { Found, Hierarchy }
+import ./rooms/room as rooms
 import ./rules/built_in
 import ./rules/refusal
 import ./rules/rule { Piece, Rule }
@@ -22,6 +23,8 @@ pub type Address = addresses.Address
 pub type Shape = rule.Shape
 pub type Child = rule.Child
 pub type Refusal = refusal.Refusal
+pub type Room = rooms.Room
+pub type RoomError = rooms.RoomError
 
 pub type Tiling { hierarchy: Hierarchy }
 

@@ -11,6 +11,11 @@ pub fn side(start: Point, end: Point, point: Point) -> Int {
   end.minus(start).mirrored().times(point.minus(start)).y_sign()
 }
 
+// Orders points from left to right, and then upward.
+pub fn comes_before(a: Point, b: Point) -> Bool {
+  (b.minus(a).x_sign(), b.minus(a).y_sign()) > (0, 0)
+}
+
 // Returns the area of the parallelogram that two vectors make, as a point on the x axis. It's
 // negative if the second points to the right of the first.
 pub fn cross_product(first: Point, second: Point) -> Point {

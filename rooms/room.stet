@@ -1,0 +1,91 @@
+// The place where a floor is to be laid.
+
+import ../exact/point { Point }
+import ../geometry/boundary { Boundary }
+import ../geometry/polygon
+
+// An outline, with holes for columns and pipes. However they were given, the outline goes
+// anticlockwise and the holes clockwise, so the floor is on the left of every wall.
+pub type Room {
+  pub readonly outline: List<Point>,
+  pub readonly holes: List<List<Point>>,
+  walls: Boundary,
+}
+
+// Why a room was refused. A Size is the position of a hole, from 0.
+pub type RoomError =
+  | outline_has_too_few_corners
+  | outline_touches_itself
+  | hole_has_too_few_corners(Size)
+  | hole_touches_itself(Size)
+  | hole_not_inside(Size)
+  | holes_meet(Size, Size)
+  | holes_nested(Size, Size)
+
+pub RoomError is Shown {
+  fn text(self) -> Text {
+    match self {
+      :outline_has_too_few_corners => "the room's outline has fewer than 3 corners"
+      :outline_touches_itself => "the room's outline touches itself"
+      :hole_has_too_few_corners(hole) => "hole {hole} has fewer than 3 corners"
+      :hole_touches_itself(hole) => "hole {hole} touches itself"
+      :hole_not_inside(hole) => "hole {hole} isn't strictly inside the room's outline"
+      :holes_meet(first, second) => "holes {first} and {second} touch or overlap"
+      :holes_nested(first, second) => "holes {first} and {second} lie one inside the other"
+    }
+  }
+}
+
+// Makes a room. The outline and each hole may go round either way.
+pub fn Room.new(outline: [Point], holes: [List<Point>] = []) -> Room fails RoomError {
+  if outline.size < 3 { fail :outline_has_too_few_corners }
+  if touches_itself(outline) { fail :outline_touches_itself }
+  for i, hole in holes {
+    if hole.size < 3 { fail :hole_has_too_few_corners(i) }
+    if touches_itself(hole) { fail :hole_touches_itself(i) }
+  }
+
+  (outer, inner) = (tidied(outline), holes.map(hole => tidied(hole).reversed()))
+  room = Room { outline: outer, holes: inner, walls: Boundary.new([outer] + inner) }
+  room.check_holes()
+  room
+}
+
+// This agrees with `polygon.is_simple`, which would try every pair of a long outline's edges.
+fn touches_itself(corners: [Point]) -> Bool {
+  Set.of(corners).size < corners.size or Boundary.new([copy corners]).meeting() is not none
+}
+
+// Returns a simple polygon's real corners, anticlockwise from its lowest on the left. So the
+// way that a room was written down can't affect its floor.
+fn tidied(corners: [Point]) -> List<Point> {
+  var kept = List<Point>(), first = 0
+  for i, corner in corners {
+    before = corners[(i + corners.size - 1) % corners.size]
+    if polygon.side(before, corner, polygon.edge_end(corners, i)) != 0 { kept.push(corner) }
+  }
+
+  if polygon.signed_area(kept).x_sign() < 0 { kept.reverse() }
+  for i, corner in kept {
+    if polygon.comes_before(corner, kept[first]) { first = i }
+  }
+
+  kept[first..] + kept[..first]
+}
+
+fn Room.check_holes(self) fails RoomError {
+  if @walls.meeting() is some((first, second)) {
+    if first == 0 { fail :hole_not_inside(second - 1) }
+    fail :holes_meet(first - 1, second - 1)
+  }
+
+  // No walls meet, so a hole is in its place if there's floor beside any one of its walls.
+  for i, hole in @holes {
+    if @walls.split(hole[0], hole[1])[0].has_area_on_left { continue }
+    for j, other in @holes {
+      if j != i and polygon.encloses(other, hole[0]) { fail :holes_nested(min(i, j), max(i, j)) }
+    }
+
+    fail :hole_not_inside(i)
+  }
+}
