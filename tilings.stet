@@ -9,6 +9,7 @@ import ./geometry/neighbors { are_neighbor_lists, neighbor_lists }
 import ./geometry/window as windows
 import ./growth/address as addresses
 import ./growth/hierarchy { Found, Hierarchy }
+import ./rooms/laying as layings
 import ./rooms/room as rooms
 import ./rules/built_in
 import ./rules/refusal
@@ -25,6 +26,8 @@ pub type Child = rule.Child
 pub type Refusal = refusal.Refusal
 pub type Room = rooms.Room
 pub type RoomError = rooms.RoomError
+pub type Laying = layings.Laying
+pub type LayingError = layings.LayingError
 
 pub type Tiling { hierarchy: Hierarchy }
 
