@@ -3,13 +3,14 @@
 import ../exact/point { Point }
 import ../geometry/boundary { Boundary }
 import ../geometry/polygon
+import ../geometry/segment { Segment }
 
 // An outline, with holes for columns and pipes. However they were given, the outline goes
 // anticlockwise and the holes clockwise, so the floor is on the left of every wall.
 pub type Room {
   pub readonly outline: List<Point>,
   pub readonly holes: List<List<Point>>,
-  walls: Boundary,
+  internal readonly walls: Boundary,
 }
 
 // Why a room was refused. A Size is the position of a hole, from 0.
@@ -88,4 +89,10 @@ fn Room.check_holes(self) fails RoomError {
 
     fail :hole_not_inside(i)
   }
+}
+
+// Returns a simple polygon's edges, anticlockwise, in a form that can be compared with the walls.
+internal fn Room.edges_of(self, corners: [Point]) -> List<Segment> {
+  if polygon.signed_area(corners).x_sign() > 0 { return @walls.edges_of(corners) }
+  @walls.edges_of(corners.reversed())
 }
