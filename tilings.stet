@@ -66,7 +66,7 @@ pub fn Tiling.patch(self, window: Window) -> Patch {
   claim result.neighbors == neighbor_lists(result.tiles.map(tile => tile.corners))
   claim every tile in result.tiles { tile.address.level == 0 and @has(tile) }
   claim every tile in result.tiles {
-    any found in @hierarchy.tiles_touching(window) { found.address == tile.address }
+    any found in @hierarchy.tiles_touching(:window(window)) { found.address == tile.address }
   }
 
   claim every i, a in result.tiles {
@@ -76,12 +76,12 @@ pub fn Tiling.patch(self, window: Window) -> Patch {
   }
 
   claim every address: Address {
-    if @hierarchy.should_find(address, window) {
+    if @hierarchy.should_find(address, :window(window)) {
       any tile in result.tiles { tile.address == address }
     }
   }
 
-  tiles = @hierarchy.tiles_touching(window).map(found => @to_tile(found))
+  tiles = @hierarchy.tiles_touching(:window(window)).map(found => @to_tile(found))
   neighbors = neighbor_lists(tiles.map(tile => tile.corners))
   Patch { tiles, neighbors }
 }

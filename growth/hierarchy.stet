@@ -1,4 +1,4 @@
-// The endless family tree of a rule's pieces, of which only the part in a window is ever built.
+// The endless family tree of a rule's pieces, of which only the part in a region is ever built.
 
 part lineage, search_proof
 
@@ -7,6 +7,7 @@ import ../geometry/window { Window, contact }
 import ../rules/rule { Piece, Rule }
 import ./address { Address }
 import ./center { Center, address_ignores_start }
+import ./region { Region }
 
 pub type Hierarchy { pub readonly rule: Rule, center: Center }
 
@@ -14,7 +15,7 @@ pub type Hierarchy { pub readonly rule: Rule, center: Center }
 pub data Found { address: Address, piece: Piece }
 
 // A piece that's waiting to be looked at. `is_within` means that its parent is wholly in the
-// window.
+// region.
 data Pending { address: Address, piece: Piece, is_within: Bool }
 
 pub fn Hierarchy.new(take rule: Rule) -> Hierarchy {
@@ -22,26 +23,26 @@ pub fn Hierarchy.new(take rule: Rule) -> Hierarchy {
   Hierarchy { rule, center }
 }
 
-// Returns a piece for each tile that touches the window. A tile that's made of halves is stood for
-// by the half that isn't mirrored, even if the window only touches the other.
-pub fn Hierarchy.tiles_touching(self, window: Window) -> List<Found> {
+// Returns a piece for each tile that touches the region. A tile that's made of halves is stood for
+// by the half that isn't mirrored, even if the region only touches the other.
+pub fn Hierarchy.tiles_touching(self, region: Region) -> List<Found> {
   claim every found in result { found.address.level == 0 and @named(found.address) == found }
-  claim every found in result { @comes_from(found, @pieces_touching(window)) }
+  claim every found in result { @comes_from(found, @pieces_touching(region)) }
   claim are_distinct(result)
   claim every tile: Address {
-    if @should_find(tile, window) {
+    if @should_find(tile, region) {
       any found in result { found.address == tile }
     }
   }
 
-  // The only other places that it looks are the seams of halves that touch the window.
+  // The only other places that it looks are the seams of halves that touch the region.
   claim before Hierarchy.pieces_touching(_, searched) {
-    searched == window or any half in @pieces_touching(window) {
-      @seam_of(half.piece) is some(middle) and searched == Window.around([middle])
+    searched == region or any half in @pieces_touching(region) {
+      @seam_of(half.piece) is some(middle) and searched == :window(Window.around([middle]))
     }
   }
 
-  pieces = @pieces_touching(window)
+  pieces = @pieces_touching(region)
   spec touching = pieces
   var tiles = List<Found>(), seams = Set<Point>(), other_seams = List<Point>()
   for done, found in take pieces {
@@ -77,7 +78,7 @@ fn Hierarchy.unmirrored_half_at(self, middle: Point) -> Found {
   claim result.address.level == 0 and @named(result.address) == result
   claim @seam_of(result.piece) == middle
 
-  @pieces_touching(Window.around([middle])).first_where(found => {
+  @pieces_touching(:window(Window.around([middle]))).first_where(found => {
     @rule.shapes[found.piece.shape].is_half()
       and not @is_other_half(found.piece)
       and @seam_middle(found.piece) == middle
@@ -116,34 +117,34 @@ fn Hierarchy.seam_middle(self, half: Piece) -> Point {
   half.placement.place(corners[0].plus(corners[corners.size - 1]).scaled(1, 2))
 }
 
-// Returns the pieces of level 0 that touch the window. Only a piece that touches it is subdivided.
-fn Hierarchy.pieces_touching(self, window: Window) -> List<Found> {
-  claim @are_found(result, window) and are_distinct(result)
+// Returns the pieces of level 0 that touch the region. Only a piece that touches it is subdivided.
+fn Hierarchy.pieces_touching(self, region: Region) -> List<Found> {
+  claim @are_found(result, region) and are_distinct(result)
   claim every tile: Address {
-    if @is_tile_address(tile) and @is_reached(tile, window) {
+    if @is_tile_address(tile) and @is_reached(tile, region) {
       any found in result { found.address == tile }
     }
   }
 
   claim before Rule.children(_, parent) {
     any address: Address {
-      @piece_at(address) == parent and @is_in_view(address, window)
+      @piece_at(address) == parent and @is_in_view(address, region)
     }
   }
 
-  central = @central_pieces_around(window)
+  central = @central_pieces_around(region.frame())
   top = Address { level: central.size - 1, path: [] }
   var found = List<Found>()
   var pending: List<Pending> = [
     Pending { address: top, piece: central[top.level], is_within: false },
   ]
   while pending.pop() is some(next) {
-    invariant @are_found(found, window) and @are_pending(pending, central.size, window)
-    invariant @holds_each_tile_once(found, pending, window)
+    invariant @are_found(found, region) and @are_pending(pending, central.size, region)
+    invariant @holds_each_tile_once(found, pending, region)
 
-    relation = if next.is_within { :within } else { contact(window, @rule.corners(next.piece)) }
+    relation = if next.is_within { :within } else { region.contact(@rule.corners(next.piece)) }
     if relation is :apart { continue }
-    prove @is_in_view(next.address, window)
+    prove @is_in_view(next.address, region)
     prove @piece_at(next.address) == next.piece
     if next.address.level == 0 {
       found.push(Found { address: next.address, piece: next.piece })
@@ -153,8 +154,8 @@ fn Hierarchy.pieces_touching(self, window: Window) -> List<Found> {
     children = @rule.children(next.piece)
     proof children_hold_tiles(self, next.address, children.size)
     for child, piece in reverse children {
-      invariant @are_pending(pending, central.size, window)
-      invariant @holds_each_tile_once_while_cutting(next.address, child, found, pending, window)
+      invariant @are_pending(pending, central.size, region)
+      invariant @holds_each_tile_once_while_cutting(next.address, child, found, pending, region)
 
       address = @center.address(next.address.level - 1, copy next.address.path + [child])
       proof child_holds_its_tiles(self, next.address, child, address)

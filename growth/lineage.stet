@@ -1,4 +1,4 @@
-// What an address means, whatever the window, and which pieces a window should show. The claims in
+// What an address means, whatever the region, and which pieces a region should show. The claims in
 // hierarchy.stet are in these terms. A piece is none here if the code that makes it doesn't return.
 
 part of hierarchy
@@ -58,39 +58,40 @@ spec fn Hierarchy.is_tile_address(self, address: Address) -> Bool {
   address.level == 0 and @center.is_shortest(0, address.path)
 }
 
-// Whether `contact` says that the piece touches the window, or that an ancestor is wholly in it.
-spec fn Hierarchy.is_in_view(self, address: Address, window: Window) -> Bool {
-  (@piece_at(address) is some(piece) and contact(window, @rule.corners(piece)) is not :apart)
-    or @is_inside(address, window)
+// Whether `contact` says that the piece touches the region, or that an ancestor is wholly in it.
+spec fn Hierarchy.is_in_view(self, address: Address, region: Region) -> Bool {
+  (@piece_at(address) is some(piece) and region.contact(@rule.corners(piece)) is not :apart)
+    or @is_inside(address, region)
 }
 
-spec fn Hierarchy.is_inside(self, address: Address, window: Window) -> Bool {
+spec fn Hierarchy.is_inside(self, address: Address, region: Region) -> Bool {
   any outer: Address {
     descends(address, outer)
       and @piece_at(outer) is some(piece)
-      and contact(window, @rule.corners(piece)) is :within
+      and region.contact(@rule.corners(piece)) is :within
   }
 }
 
-// Whether `contact` says that the piece and each of its ancestors touch the window, and it descends
-// from each central piece that surrounds the window. That's so of any piece that touches it.
-spec fn Hierarchy.is_reached(self, address: Address, window: Window) -> Bool {
+// Whether `contact` says that the piece and each of its ancestors touch the region, and it descends
+// from each central piece that surrounds the region. That's so of any piece that touches it.
+spec fn Hierarchy.is_reached(self, address: Address, region: Region) -> Bool {
   @piece_at(address) is not none
     and (every outer: Address {
       if descends(address, outer) and @piece_at(outer) is some(piece) {
-        contact(window, @rule.corners(piece)) is not :apart
+        region.contact(@rule.corners(piece)) is not :apart
       }
     })
     and every height: Size {
-      if @central(height) is some(piece) and contact(window, @rule.corners(piece)) is :surrounding {
+      if @central(height) is some(piece)
+          and contact(region.frame(), @rule.corners(piece)) is :surrounding {
         address.path.size <= height
       }
     }
 }
 
-// Whether this is a tile's address, and the piece that it names touches the window.
-pub spec fn Hierarchy.should_find(self, tile: Address, window: Window) -> Bool {
-  tile.level == 0 and @named(tile) is not none and @is_reached(tile, window)
+// Whether this is a tile's address, and the piece that it names touches the region.
+pub spec fn Hierarchy.should_find(self, tile: Address, region: Region) -> Bool {
+  tile.level == 0 and @named(tile) is not none and @is_reached(tile, region)
 }
 
 spec fn are_distinct(pieces: [Found]) -> Bool {
@@ -126,9 +127,9 @@ pub proof fn parent_has_child(hierarchy: Hierarchy, address: Address) {
 }
 
 // These are pieces of level 0 that are in view, each with its own address.
-spec fn Hierarchy.are_found(self, pieces: [Found], window: Window) -> Bool {
+spec fn Hierarchy.are_found(self, pieces: [Found], region: Region) -> Bool {
   every found in pieces {
-    found.address.level == 0 and @is_at_address(found) and @is_in_view(found.address, window)
+    found.address.level == 0 and @is_at_address(found) and @is_in_view(found.address, region)
   }
 }
 

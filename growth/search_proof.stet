@@ -3,11 +3,11 @@
 
 part of hierarchy
 
-spec fn Hierarchy.are_pending(self, pieces: [Pending], levels: Int, window: Window) -> Bool {
+spec fn Hierarchy.are_pending(self, pieces: [Pending], levels: Int, region: Region) -> Bool {
   every each in pieces {
     each.address.level < levels
       and @is_at_address(Found { address: each.address, piece: each.piece })
-      and if each.is_within { @is_inside(each.address, window) }
+      and if each.is_within { @is_inside(each.address, region) }
   }
 }
 
@@ -15,10 +15,10 @@ spec fn Hierarchy.holds_each_tile_once(
   self,
   found: [Found],
   pending: [Pending],
-  window: Window,
+  region: Region,
 ) -> Bool {
   every tile: Address {
-    if @is_tile_address(tile) { @is_held(holders(tile, found, pending), tile, window) }
+    if @is_tile_address(tile) { @is_held(holders(tile, found, pending), tile, region) }
   }
 }
 
@@ -29,19 +29,19 @@ spec fn Hierarchy.holds_each_tile_once_while_cutting(
   children_left: Int,
   found: [Found],
   pending: [Pending],
-  window: Window,
+  region: Region,
 ) -> Bool {
   every tile: Address {
     if @is_tile_address(tile) {
       is_to_come = descends(tile, parent) and @step_toward(tile, parent.level) < children_left
-      @is_held(holders(tile, found, pending) + if is_to_come { 1 } else { 0 }, tile, window)
+      @is_held(holders(tile, found, pending) + if is_to_come { 1 } else { 0 }, tile, region)
     }
   }
 }
 
 // A tile is never held twice, and one that the search should reach isn't lost.
-spec fn Hierarchy.is_held(self, times: Int, tile: Address, window: Window) -> Bool {
-  times <= 1 and if @is_reached(tile, window) { times == 1 }
+spec fn Hierarchy.is_held(self, times: Int, tile: Address, region: Region) -> Bool {
+  times <= 1 and if @is_reached(tile, region) { times == 1 }
 }
 
 // Counts the pieces that are this tile, or that it's still to be cut from.

@@ -4,6 +4,8 @@ import ../exact/point { Point }
 import ../geometry/boundary { Boundary }
 import ../geometry/polygon
 import ../geometry/segment { Segment }
+import ../geometry/spans
+import ../geometry/window { Contact }
 
 // An outline, with holes for columns and pipes. However they were given, the outline goes
 // anticlockwise and the holes clockwise, so the floor is on the left of every wall.
@@ -89,6 +91,17 @@ fn Room.check_holes(self) fails RoomError {
 
     fail :hole_not_inside(i)
   }
+}
+
+// Says whether all, some or none of a simple polygon's area is in the room.
+pub fn contact(room: Room, corners: [Point]) -> Contact {
+  edges = room.edges_of(corners)
+  walls = room.walls.near(edges)
+  outline: List<read Segment> = edges.map(edge => edge)
+  if walls.any(wall => spans.split(wall, outline).any(span => span.is_inside())) { return :partial }
+
+  // No wall goes through the polygon, so all of it is like the side of one edge.
+  if spans.split(edges[0], walls)[0].has_area_on_left { :within } else { :apart }
 }
 
 // Returns a simple polygon's edges, anticlockwise, in a form that can be compared with the walls.

@@ -92,3 +92,25 @@ test "boxes are refused as holes just if they're at fault" (columns: [Column; 3]
     expect column.is_inside() and not given[..i].any(other => clash(column, other))
   }
 }
+
+test "a box's contact with a room goes by how many of its squares are floor" (at: Column) {
+  room = Room.new(ell().map(corner => corner.scaled(2)), [box(1, 1, 3, 3)])
+  var floor = 0
+  for x in at.left..at.left + at.width {
+    for y in at.bottom..at.bottom + at.height {
+      is_in_ell = 0 <= min(x, y) < 4 and max(x, y) < 8
+      if is_in_ell and not (1 <= x < 3 and 1 <= y < 3) { floor += 1 }
+    }
+  }
+
+  corners = box(at.left, at.bottom, at.left + at.width, at.bottom + at.height)
+  expected: Contact = if floor == 0 {
+    :apart
+  } else if floor == at.width * at.height {
+    :within
+  } else {
+    :partial
+  }
+
+  expect contact(room, corners) == expected and contact(room, corners.reversed()) == expected
+}

@@ -1,0 +1,25 @@
+// The part of the pattern that a search is after.
+
+import ../exact/point { Point }
+import ../geometry/window as windows { Contact, Window }
+import ../rooms/laying { Laying }
+import ../rooms/room as rooms { Room }
+
+pub type Region = window(Window) | room(Room, Laying)
+
+// Returns a window that holds the whole region.
+pub fn Region.frame(self) -> Window {
+  match self {
+    :window(window) => window
+    :room(room, laying) => Window.around(laying.in_pattern(room.outline))
+  }
+}
+
+// Says where a polygon of the pattern is. It touches a window if they have a point in common, but
+// it only touches a room if they have some area in common.
+pub fn Region.contact(self, corners: [Point]) -> Contact {
+  match self {
+    :window(window) => windows.contact(window, corners)
+    :room(room, laying) => rooms.contact(room, laying.in_room(corners))
+  }
+}
