@@ -1,19 +1,23 @@
 // Grows nonrepeating tilings from rules that cut each tile into smaller ones.
 //
-// A Tiling covers the whole plane and never changes. Ask it for the tiles that touch a Window.
+// A Tiling covers the whole plane and never changes. Ask it for the tiles that touch a Window,
+// or lay it in a Room.
 
 pub module
+
+part floors
 
 import ./exact/point
 import ./geometry/neighbors { are_neighbor_lists, neighbor_lists }
 import ./geometry/window as windows
 import ./growth/address as addresses
 import ./growth/hierarchy { Found, Hierarchy }
+import ./rooms/cutter as cutters { Cutter, Kept }
 import ./rooms/laying as layings
 import ./rooms/room as rooms
 import ./rules/built_in
 import ./rules/refusal
-import ./rules/rule { Piece, Rule }
+import ./rules/rule { Rule }
 
 pub type Positive = point.Positive
 
@@ -28,6 +32,7 @@ pub type Room = rooms.Room
 pub type RoomError = rooms.RoomError
 pub type Laying = layings.Laying
 pub type LayingError = layings.LayingError
+pub type Piece = cutters.Piece
 
 pub type Tiling { hierarchy: Hierarchy }
 
@@ -113,7 +118,7 @@ pub fn Tiling.neighbors_of(self, address: Address) -> List<Tile>? {
 }
 
 fn Tiling.to_tile(self, found: Found) -> Tile {
-  Piece { shape, placement } = found.piece
+  rule.Piece { shape, placement } = found.piece
   (drawn, is_tile) = (@hierarchy.rule.shapes[shape], found.address.level == 0)
   outline = if is_tile { @hierarchy.rule.tile_outlines[shape] } else { drawn.corners }
   Tile {

@@ -1,0 +1,97 @@
+// Floors whose answers were worked out by the package's owner.
+
+import tilings { Floor, LaidTile, Laying, Point, Room }
+
+import ../geometry/grid { box, ell, is_same_loop, outline }
+
+fn chairs(walls: [Point], holes: [List<Point>] = []) -> Floor {
+  tilings.chair().lay(Room.new(walls, holes), Laying.new())
+}
+
+fn Floor.at(self, address: Str) -> LaidTile {
+  @tiles.first_where(tile => "{tile.address}" == address) else panic("the floor has no such tile")
+}
+
+fn Floor.whole_ones(self) -> List<Text> {
+  @tiles.filter(tile => tile.is_whole).map(tile => "{tile.address}")
+}
+
+fn Floor.area(self) -> Point {
+  var sum = Point.zero()
+  for tile in @tiles { sum = sum.plus(tile.area) }
+  sum
+}
+
+fn LaidTile.keeps(self, outlines: [List<Point>]) -> Bool {
+  @pieces.size == outlines.size
+    and outlines.all(corners => @pieces.any(piece => is_same_loop(piece.outline, corners)))
+}
+
+fn number(numerator: Int, over: Int = 1) -> Point { Point.at(numerator, 0, over) }
+
+test "a box has a whole chair and a cut one" {
+  floor = chairs(box(0, 0, 2, 2))
+  expect floor.tiles.size == 2 and floor.whole_ones() == ["/"]
+  expect floor.at("/").area == number(3) and floor.at("/").share == number(1)
+  expect floor.at("/1/0").area == number(1) and floor.at("/1/0").share == number(1, over: 3)
+  expect floor.at("/1/0").keeps([box(1, 1, 2, 2)])
+  expect chairs(outline([(0, 2), (2, 2), (2, 0), (1, 0), (0, 0)])) == floor
+}
+
+test "a floor is in the room's coordinates" {
+  laying = Laying.new(number(100), Point.turn(1, 4), Point.at(1000, 500))
+  floor = tilings.chair().lay(Room.new(box(800, 500, 1000, 700)), laying)
+  expect floor.tiles.size == 2 and floor.whole_ones() == ["/"]
+  expect floor.at("/").area == number(30_000)
+  expect floor.at("/").corners
+    == outline([(1000, 500), (1000, 700), (900, 700), (900, 600), (800, 600), (800, 500)])
+  expect floor.at("/1/0").keeps([box(800, 600, 900, 700)])
+}
+
+test "a tile's pieces can meet at a point" {
+  floor = chairs(outline([(2, 0), (2, 2), (0, 2)]))
+  expect floor.tiles.size == 2 and floor.at("/").area == number(1)
+  expect floor.at("/").keeps([outline([(2, 0), (2, 1), (1, 1)]), outline([(1, 1), (1, 2), (0, 2)])])
+  expect floor.at("/1/0").keeps([box(1, 1, 2, 2)])
+}
+
+test "a pipe goes through a tile" {
+  floor = chairs(box(-1, -1, 2, 2), [outline([(0, 2), (1, 1), (2, 2), (1, 3)], over: 4)])
+  expect floor.tiles.size == 5 and floor.whole_ones() == ["/0"]
+  for address in ["/2", "/3", "/1/0"] { expect floor.at(address).area == number(1) }
+  expect floor.at("/").area == number(23, over: 8)
+  expect floor.at("/").keeps([ell().map(corner => corner.scaled(1, 2))])
+  [hole] = floor.at("/").pieces[0].holes else panic("it should have one hole")
+  expect is_same_loop(hole, outline([(0, 2), (1, 3), (2, 2), (1, 1)], over: 4))
+}
+
+test "a column stands between neighbors" {
+  floor = chairs(box(-1, -1, 3, 3), [box(1, 1, 5, 5, over: 2)])
+  expect floor.tiles.size == 6 and floor.whole_ones() == ["/0"]
+  for (address, quarters) in [("/", 7), ("/2", 11), ("/3", 11), ("/1/1", 3)] {
+    expect floor.at(address).area == number(quarters, over: 4)
+  }
+
+  expect floor.at("/1/0").keeps([box(5, 2, 6, 4, over: 2), box(2, 5, 4, 6, over: 2)])
+}
+
+fn kitchen() -> Room {
+  walls = outline([(0, 0), (4200, 0), (4200, 1800), (2400, 1800), (2400, 3100), (0, 3100)])
+  Room.new(walls, [box(1000, 1000, 1300, 1300)])
+}
+
+test "a kitchen in kites and darts" {
+  laying = Laying.new(number(150), Point.turn(1, 8), Point.at(2000, 1500))
+  floor = tilings.kite_and_dart().lay(kitchen(), laying)
+  expect floor.area() == number(10_590_000)
+  expect floor.tiles.sum(tile => tile.pieces.size) == 429
+  expect floor.tiles.count(tile => tile.share.minus(number(1, over: 10)).x_sign() < 0) == 33
+  expect floor.tiles.map(tile => tile.share.x()).min()?.to_fixed(8) == "0.00000246"
+}
+
+test "a kitchen in rhombuses, 10^18 from the pattern's origin" {
+  laying = Laying.new(number(150), origin: number(-1_000_000_000_000_000_000))
+  floor = tilings.rhombus().lay(kitchen(), laying)
+  expect floor.area() == number(10_590_000)
+  expect floor.tiles.sum(tile => tile.pieces.size) == 636
+}
