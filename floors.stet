@@ -16,8 +16,9 @@ pub data LaidTile {
   pieces: List<Piece>,
 }
 
-// The tiles that have some area in a room.
-pub type Floor { pub readonly tiles: List<LaidTile> }
+// The tiles that have some area in a room. `neighbors[i]` has the position in `tiles` of each one
+// with a piece that shares a stretch of edge with a piece of `tiles[i]`.
+pub type Floor { pub readonly tiles: List<LaidTile>, pub readonly neighbors: List<List<Size>> }
 
 // Lays this tiling in the room, and cuts its tiles to fit.
 pub fn Tiling.lay(self, room: Room, laying: Laying) -> Floor {
@@ -38,5 +39,21 @@ pub fn Tiling.lay(self, room: Room, laying: Laying) -> Floor {
     })
   }
 
-  Floor { tiles }
+  pairs = edges.overlapping(uncut.map(tile => tile.corners))
+    .filter(((a, b)) => meet_in_room(room, tiles, a, b))
+    .map(((a, b)) => (a.polygon, b.polygon))
+  Floor { tiles, neighbors: lists_from_pairs(tiles.size, pairs) }
+}
+
+// Whether two edges that overlap still do so after cutting. They do where there's floor on both sides.
+fn meet_in_room(room: Room, tiles: [LaidTile], a: Edge, b: Edge) -> Bool {
+  (first, second) = (tiles[a.polygon], tiles[b.polygon])
+  if first.is_whole and second.is_whole { return true }
+  var ends = List<Point>()
+  ends.extend([first.corners[a.corner], polygon.edge_end(first.corners, a.corner)])
+  ends.extend([second.corners[b.corner], polygon.edge_end(second.corners, b.corner)])
+
+  // The stretch that they share is between the middle two of their four ends.
+  ends.sort_with(polygon.comes_before)
+  rooms.has_part_of(room, ends[1], ends[2])
 }

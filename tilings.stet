@@ -8,7 +8,9 @@ pub module
 part floors
 
 import ./exact/point
-import ./geometry/neighbors { are_neighbor_lists, neighbor_lists }
+import ./geometry/edges { Edge }
+import ./geometry/neighbors { are_neighbor_lists, lists_from_pairs, neighbor_lists }
+import ./geometry/polygon
 import ./geometry/window as windows
 import ./growth/address as addresses
 import ./growth/hierarchy { Found, Hierarchy }

@@ -48,7 +48,7 @@ spec fn are_mutual(lists: [List<Size>]) -> Bool {
   }
 }
 
-fn lists_from_pairs(count: Size, pairs: [(Size, Size)]) -> List<List<Size>> {
+pub fn lists_from_pairs(count: Size, pairs: [(Size, Size)]) -> List<List<Size>> {
   claim result.size == count and are_mutual(result)
   claim every a in 0..count {
     every b: Size {

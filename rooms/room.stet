@@ -104,6 +104,11 @@ pub fn contact(room: Room, corners: [Point]) -> Contact {
   if spans.split(edges[0], walls)[0].has_area_on_left { :within } else { :apart }
 }
 
+// Whether some stretch between two different points is in the room, and not along a wall.
+pub fn has_part_of(room: Room, start: Point, end: Point) -> Bool {
+  room.walls.split(start, end).any(span => span.is_inside())
+}
+
 // Returns a simple polygon's edges, anticlockwise, in a form that can be compared with the walls.
 internal fn Room.edges_of(self, corners: [Point]) -> List<Segment> {
   if polygon.signed_area(corners).x_sign() > 0 { return @walls.edges_of(corners) }

@@ -12,6 +12,11 @@ fn Floor.at(self, address: Str) -> LaidTile {
   @tiles.first_where(tile => "{tile.address}" == address) else panic("the floor has no such tile")
 }
 
+fn Floor.next_to(self, address: Str) -> List<Text> {
+  own = @tiles.find(@at(address)) else panic("it's one of the tiles")
+  @neighbors[own].map(i => "{@tiles[i].address}").sorted()
+}
+
 fn Floor.whole_ones(self) -> List<Text> {
   @tiles.filter(tile => tile.is_whole).map(tile => "{tile.address}")
 }
@@ -35,6 +40,7 @@ test "a box has a whole chair and a cut one" {
   expect floor.at("/").area == number(3) and floor.at("/").share == number(1)
   expect floor.at("/1/0").area == number(1) and floor.at("/1/0").share == number(1, over: 3)
   expect floor.at("/1/0").keeps([box(1, 1, 2, 2)])
+  expect floor.next_to("/") == ["/1/0"] and floor.next_to("/1/0") == ["/"]
   expect chairs(outline([(0, 2), (2, 2), (2, 0), (1, 0), (0, 0)])) == floor
 }
 
@@ -53,6 +59,7 @@ test "a tile's pieces can meet at a point" {
   expect floor.tiles.size == 2 and floor.at("/").area == number(1)
   expect floor.at("/").keeps([outline([(2, 0), (2, 1), (1, 1)]), outline([(1, 1), (1, 2), (0, 2)])])
   expect floor.at("/1/0").keeps([box(1, 1, 2, 2)])
+  expect floor.next_to("/") == ["/1/0"] and floor.next_to("/1/0") == ["/"]
 }
 
 test "a pipe goes through a tile" {
@@ -63,6 +70,7 @@ test "a pipe goes through a tile" {
   expect floor.at("/").keeps([ell().map(corner => corner.scaled(1, 2))])
   [hole] = floor.at("/").pieces[0].holes else panic("it should have one hole")
   expect is_same_loop(hole, outline([(0, 2), (1, 3), (2, 2), (1, 1)], over: 4))
+  expect floor.next_to("/1/0") == ["/"]
 }
 
 test "a column stands between neighbors" {
@@ -73,6 +81,15 @@ test "a column stands between neighbors" {
   }
 
   expect floor.at("/1/0").keeps([box(5, 2, 6, 4, over: 2), box(2, 5, 4, 6, over: 2)])
+  expect floor.next_to("/1/0") == ["/1/1", "/2", "/3"]
+}
+
+test "tiles that only meet behind a wall aren't neighbors" {
+  // The wall runs along the edges that / and /1/0 share, and /1/0 is reached round the end of it.
+  walls =
+    outline([(0, 0), (6, 0), (6, 4), (5, 4), (5, 1), (4, 1), (4, 2), (2, 2), (2, 4), (0, 4)], 2)
+  floor = chairs(walls)
+  expect floor.at("/").is_whole and floor.next_to("/1/0") == ["/2"]
 }
 
 fn kitchen() -> Room {
@@ -85,6 +102,7 @@ test "a kitchen in kites and darts" {
   floor = tilings.kite_and_dart().lay(kitchen(), laying)
   expect floor.area() == number(10_590_000)
   expect floor.tiles.sum(tile => tile.pieces.size) == 429
+  expect floor.neighbors.sum(list => list.size) == 2 * 786
   expect floor.tiles.count(tile => tile.share.minus(number(1, over: 10)).x_sign() < 0) == 33
   expect floor.tiles.map(tile => tile.share.x()).min()?.to_fixed(8) == "0.00000246"
 }
@@ -94,4 +112,5 @@ test "a kitchen in rhombuses, 10^18 from the pattern's origin" {
   floor = tilings.rhombus().lay(kitchen(), laying)
   expect floor.area() == number(10_590_000)
   expect floor.tiles.sum(tile => tile.pieces.size) == 636
+  expect floor.neighbors.sum(list => list.size) == 2 * 1199
 }
