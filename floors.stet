@@ -16,6 +16,9 @@ pub data LaidTile {
   pieces: List<Piece>,
 }
 
+// How many tiles of one shape a floor takes.
+pub data OrderLine { shape: Text, whole: Size, cut: Size }
+
 // The tiles that have some area in a room. `neighbors[i]` has the position in `tiles` of each one
 // with a piece that shares a stretch of edge with a piece of `tiles[i]`.
 pub type Floor { pub readonly tiles: List<LaidTile>, pub readonly neighbors: List<List<Size>> }
@@ -45,7 +48,19 @@ pub fn Tiling.lay(self, room: Room, laying: Laying) -> Floor {
   Floor { tiles, neighbors: lists_from_pairs(tiles.size, pairs) }
 }
 
-// Whether two edges that overlap still do so after cutting. They do where there's floor on both sides.
+// Returns a line for each shape in the floor, in order of name.
+pub fn Floor.order_list(self) -> List<OrderLine> {
+  var lines = Map<Text, OrderLine>()
+  for tile in @tiles {
+    edit line = lines.get_or_insert(tile.shape, OrderLine { shape: tile.shape, whole: 0, cut: 0 })
+    if tile.is_whole { line.whole += 1 } else { line.cut += 1 }
+  }
+
+  lines.values().sorted_by(line => line.shape[..])
+}
+
+// Whether two edges that overlap still do so after cutting. They do where there's floor on both
+// sides.
 fn meet_in_room(room: Room, tiles: [LaidTile], a: Edge, b: Edge) -> Bool {
   (first, second) = (tiles[a.polygon], tiles[b.polygon])
   if first.is_whole and second.is_whole { return true }

@@ -1,6 +1,6 @@
 // Floors whose answers were worked out by the package's owner.
 
-import tilings { Floor, LaidTile, Laying, Point, Room }
+import tilings { Floor, LaidTile, Laying, OrderLine, Point, Room }
 
 import ../geometry/grid { box, ell, is_same_loop, outline }
 
@@ -34,6 +34,8 @@ fn LaidTile.keeps(self, outlines: [List<Point>]) -> Bool {
 
 fn number(numerator: Int, over: Int = 1) -> Point { Point.at(numerator, 0, over) }
 
+fn line(shape: Str, whole: Size, cut: Size) -> OrderLine { OrderLine { shape, whole, cut } }
+
 test "a box has a whole chair and a cut one" {
   floor = chairs(box(0, 0, 2, 2))
   expect floor.tiles.size == 2 and floor.whole_ones() == ["/"]
@@ -41,6 +43,7 @@ test "a box has a whole chair and a cut one" {
   expect floor.at("/1/0").area == number(1) and floor.at("/1/0").share == number(1, over: 3)
   expect floor.at("/1/0").keeps([box(1, 1, 2, 2)])
   expect floor.next_to("/") == ["/1/0"] and floor.next_to("/1/0") == ["/"]
+  expect floor.order_list() == [line("chair", whole: 1, cut: 1)]
   expect chairs(outline([(0, 2), (2, 2), (2, 0), (1, 0), (0, 0)])) == floor
 }
 
@@ -60,6 +63,7 @@ test "a tile's pieces can meet at a point" {
   expect floor.at("/").keeps([outline([(2, 0), (2, 1), (1, 1)]), outline([(1, 1), (1, 2), (0, 2)])])
   expect floor.at("/1/0").keeps([box(1, 1, 2, 2)])
   expect floor.next_to("/") == ["/1/0"] and floor.next_to("/1/0") == ["/"]
+  expect floor.order_list() == [line("chair", whole: 0, cut: 2)]
 }
 
 test "a pipe goes through a tile" {
@@ -103,6 +107,8 @@ test "a kitchen in kites and darts" {
   expect floor.area() == number(10_590_000)
   expect floor.tiles.sum(tile => tile.pieces.size) == 429
   expect floor.neighbors.sum(list => list.size) == 2 * 786
+  expect floor.order_list()
+    == [line("dart", whole: 107, cut: 60), line("kite", whole: 185, cut: 74)]
   expect floor.tiles.count(tile => tile.share.minus(number(1, over: 10)).x_sign() < 0) == 33
   expect floor.tiles.map(tile => tile.share.x()).min()?.to_fixed(8) == "0.00000246"
 }
@@ -113,4 +119,6 @@ test "a kitchen in rhombuses, 10^18 from the pattern's origin" {
   expect floor.area() == number(10_590_000)
   expect floor.tiles.sum(tile => tile.pieces.size) == 636
   expect floor.neighbors.sum(list => list.size) == 2 * 1199
+  expect floor.order_list()
+    == [line("thick", whole: 310, cut: 85), line("thin", whole: 197, cut: 44)]
 }
