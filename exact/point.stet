@@ -115,6 +115,16 @@ pub fn Point.over(self, divisor: Point) -> Point? {
     .scaled_by_wholes(norm.denominator.times(only.length), only.length.times(only.length))
 }
 
+// Returns the positive fraction that makes a point's lengths the smallest whole numbers they can
+// be.
+pub fn reducing_factor(point: Point) -> Point {
+  require not point.is_zero()
+
+  var common = point.steps[0].length.gcd(:small(0))
+  for step in point.steps { common = common.gcd(step.length) }
+  from_lengths([copy point.denominator], common)
+}
+
 // Returns the mirror image in the x axis.
 pub fn Point.mirrored(self) -> Point { @conjugate(-1) }
 

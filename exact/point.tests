@@ -185,3 +185,11 @@ test "sums of a regular polygon's corners are equal exactly when they're in the 
 }
 
 fn millionths(number: F64) -> Int { (number * 1.0e6).round().to_int() else panic("it's small") }
+
+test "multiples of a point reduce to the same one" (sample: Sample, times: u8, over: u8) {
+  point = sample.point()
+  if point.is_zero() { return }
+  multiple = point.scaled(Int(times) + 1, Int(over) + 1)
+  expect multiple.times(reducing_factor(multiple)) == point.times(reducing_factor(point))
+  expect reducing_factor(Point.at(-6, 9, over: 5)) == Point.at(5, 0, over: 3)
+}

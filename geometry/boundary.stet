@@ -64,13 +64,20 @@ pub fn Boundary.edges_of(self, corners: [Point]) -> List<Segment> { edges_of(cor
 pub fn Boundary.near(self, edges: [Segment]) -> List<read Segment> {
   from self
 
+  @chords_near(edges).map(chord => chord.segment)
+}
+
+// Those of one outline come together.
+fn Boundary.chords_near(self, edges: [Segment]) -> List<read Chord> {
+  from self
+
   var bounds = edges[0].bounds()
   for edge in edges { bounds = bounds.joined(edge.bounds()) }
 
-  var found = List<read Segment>(), pending: List<read Node> = [@root]
+  var found = List<read Chord>(), pending: List<read Node> = [@root]
   while pending.pop() is some(node) {
     if node.halves.is_empty() or node.bounds.is_apart_from(bounds) {
-      if node.chord is some(chord) { found.push(chord.segment) }
+      if node.chord is some(chord) { found.push(chord) }
     } else {
       for half in reverse node.halves { pending.push(half) }
     }
@@ -83,6 +90,17 @@ pub fn Boundary.near(self, edges: [Segment]) -> List<read Segment> {
 pub fn Boundary.split(self, start: Point, end: Point) -> List<Span> {
   edges = @edges_of([start, end])
   spans.split(edges[0], @near(edges))
+}
+
+// Returns the position of an anticlockwise outline that the segment between two points starts in.
+pub fn Boundary.outline_around(self, start: Point, end: Point) -> Size? {
+  edges = @edges_of([start, end])
+  for chords in @chords_near(edges).chunks_by(chord => chord.outline) {
+    outline: List<read Segment> = chords.map(chord => chord.segment)
+    if spans.split(edges[0], outline)[0].is_inside() { return chords[0].outline }
+  }
+
+  none
 }
 
 // Returns the positions of two outlines that have a point in common, if any do. They're the same if

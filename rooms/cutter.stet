@@ -6,7 +6,7 @@
 // Where a wall crosses an edge at a fine angle, the point can have thousands of steps. So nothing
 // here divides by such a point or multiplies two of them, and the given lines are used instead.
 
-import ../exact/point { Point }
+import ../exact/point { Point, reducing_factor }
 import ../geometry/boundary { Boundary }
 import ../geometry/polygon
 import ../geometry/segment { Segment }
@@ -85,9 +85,13 @@ fn Cutter.ends_where(
   found
 }
 
-fn Cutter.divide(edit self, point: Point, divisor: Point) -> Point {
-  point.times(@reciprocals.get_or_insert_by(divisor, () => {
-    Point.at(1, 0).over(divisor) else panic("the divisor is above zero")
+// The divisor is reduced first. Then parallel walls share a reciprocal whatever their lengths, and
+// at a fine angle those lengths aren't raised to a power in the thousands on the way to it.
+fn Cutter.divide(edit self, dividend: Point, divisor: Point) -> Point {
+  factor = reducing_factor(divisor)
+  reduced = divisor.times(factor)
+  dividend.times(factor).times(@reciprocals.get_or_insert_by(reduced, () => {
+    Point.at(1, 0).over(reduced) else panic("the divisor is above zero")
   }))
 }
 
@@ -150,10 +154,9 @@ fn pieces_of(take outlines: List<List<Point>>, take holes: List<List<Point>>) ->
   if outlines.size == 1 { return [Piece { outline: outlines.remove(0), holes }] }
   var pieces = outlines.map(outline => Piece { outline, holes: [] })
   if holes.is_empty() { return pieces }
-  boundaries = outlines.map(outline => Boundary.new([copy outline]))
+  boundary = Boundary.new(outlines)
   for hole in take holes {
-    owner = boundaries.find_where(boundary => boundary.split(hole[0], hole[1])[0].is_inside())
-      else panic("a hole is in a piece")
+    owner = boundary.outline_around(hole[0], hole[1]) else panic("a hole is in a piece")
     pieces[owner].holes.push(hole)
   }
 
