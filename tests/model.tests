@@ -88,3 +88,28 @@ pub fn holds_start_of(outer: Tile, inner: Tile) -> Bool {
 
   winding.abs() > 6.0
 }
+
+// Returns the area that two simple polygons have in common. Each is a sum of triangles from its
+// first corner, some of which count against it.
+pub fn common_area(first: [Point], second: [Point]) -> F64 {
+  var total = 0.0
+  theirs = fan(second)
+  for (triangle, weight) in fan(first) {
+    for (other, other_weight) in theirs {
+      var kept = copy triangle
+      for i, a in other { kept = keep_where(kept, spot => cross(other[(i + 1) % 3] - a, spot - a)) }
+      total += weight * other_weight * area(kept)
+    }
+  }
+
+  total.abs()
+}
+
+// Returns anticlockwise triangles, with -1 for those that had to be turned over.
+fn fan(corners: [Point]) -> List<(List<Spot>, F64)> {
+  spots = corners.map(c => Spot { x: c.x(), y: c.y() })
+  List.filled_by(spots.size - 2, i => {
+    (a, b, c) = (spots[0], spots[i + 1], spots[i + 2])
+    if cross(b - a, c - a) > 0.0 { ([a, b, c], 1.0) } else { ([a, c, b], -1.0) }
+  })
+}
