@@ -22,24 +22,36 @@ pub data OrderLine { shape: Text, whole: Size, cut: Size }
 // The tiles that have some area in a room. `neighbors[i]` has the position in `tiles` of each one
 // with a piece that shares a stretch of edge with a piece of `tiles[i]`.
 pub type Floor { pub readonly tiles: List<LaidTile>, pub readonly neighbors: List<List<Size>> }
+  claim @neighbors.size == @tiles.size and are_mutual(@neighbors)
 
 // Lays this tiling in the room, and cuts its tiles to fit.
 pub fn Tiling.lay(self, room: Room, laying: Laying) -> Floor {
+  claim every tile in result.tiles { tile.address.level == 0 and @has_laid(tile, laying) }
+  claim every tile in result.tiles {
+    any found in @hierarchy.tiles_touching(:room(room, laying)) { found.address == tile.address }
+  }
+
+  claim every i, a in result.tiles {
+    every j, b in result.tiles {
+      if a.address == b.address { i == j }
+    }
+  }
+
+  claim every address: Address {
+    if @hierarchy.should_find(address, :room(room, laying)) {
+      any tile in result.tiles { tile.address == address }
+    }
+  }
+
   uncut = @hierarchy.tiles_touching(:room(room, laying)).map(found => @to_tile(found))
+  prove every tile in uncut { tile.address.level == 0 and @has(tile) }
   var cutter = Cutter.new(room), tiles = List<LaidTile>()
-  for tile in uncut {
-    corners = laying.in_room(tile.corners)
-    Kept { pieces, area, share } = cutter.cut(corners)
-    tiles.push(LaidTile {
-      address: tile.address,
-      shape: tile.shape,
-      is_mirrored: tile.is_mirrored,
-      corners,
-      is_whole: share == Point.at(1, 0),
-      area,
-      share,
-      pieces,
-    })
+  for done, tile in uncut {
+    invariant tiles.size == done and every i, laid in tiles {
+      laid.address == uncut[i].address and laid.is_from(uncut[i], laying)
+    }
+
+    tiles.push(cut_to_fit(tile, laying, edit cutter))
   }
 
   pairs = edges.overlapping(uncut.map(tile => tile.corners))
@@ -48,10 +60,36 @@ pub fn Tiling.lay(self, room: Room, laying: Laying) -> Floor {
   Floor { tiles, neighbors: lists_from_pairs(tiles.size, pairs) }
 }
 
+fn cut_to_fit(tile: Tile, laying: Laying, edit cutter: Cutter) -> LaidTile {
+  claim result.is_from(tile, laying)
+
+  corners = laying.in_room(tile.corners)
+  Kept { pieces, area, share } = cutter.cut(corners)
+  LaidTile {
+    address: tile.address,
+    shape: tile.shape,
+    is_mirrored: tile.is_mirrored,
+    corners,
+    is_whole: share == Point.at(1, 0),
+    area,
+    share,
+    pieces,
+  }
+}
+
 // Returns a line for each shape in the floor, in order of name.
 pub fn Floor.order_list(self) -> List<OrderLine> {
+  claim every line in result { line.counts(@tiles) and line.whole + line.cut > 0 }
+  claim every tile in @tiles { result.count(line => line.shape == tile.shape) == 1 }
+
   var lines = Map<Text, OrderLine>()
-  for tile in @tiles {
+  for done, tile in @tiles {
+    invariant every shape, line in lines {
+      line.shape == shape and line.counts(@tiles[..done]) and line.whole + line.cut > 0
+    }
+
+    invariant every earlier in @tiles[..done] { lines.has(earlier.shape) }
+
     edit line = lines.get_or_insert(tile.shape, OrderLine { shape: tile.shape, whole: 0, cut: 0 })
     if tile.is_whole { line.whole += 1 } else { line.cut += 1 }
   }
@@ -71,4 +109,51 @@ fn meet_in_room(room: Room, tiles: [LaidTile], a: Edge, b: Edge) -> Bool {
   // The stretch that they share is between the middle two of their four ends.
   ends.sort_with(polygon.comes_before)
   rooms.has_part_of(room, ends[1], ends[2])
+}
+
+spec fn OrderLine.counts(self, tiles: [LaidTile]) -> Bool {
+  @whole == tiles.count(tile => tile.shape == @shape and tile.is_whole)
+    and @cut == tiles.count(tile => tile.shape == @shape and not tile.is_whole)
+}
+
+// Whether this is the tile, moved to where the laying puts it.
+spec fn LaidTile.is_from(self, tile: Tile, laying: Laying) -> Bool {
+  opaque
+
+  @address == tile.address
+    and @shape == tile.shape
+    and @is_mirrored == tile.is_mirrored
+    and laying.in_room(tile.corners) returns _
+    and @corners == laying.in_room(tile.corners)
+}
+
+// Whether the tile is laid from the one that its address leads to. No room comes into that.
+spec fn Tiling.has_laid(self, tile: LaidTile, laying: Laying) -> Bool {
+  any uncut: Tile {
+    uncut.address == tile.address and @has(uncut) and tile.is_from(uncut, laying)
+  }
+}
+
+// An address is the same tile in any two rooms with the same laying.
+pub proof fn rooms_agree(tiling: Tiling, laying: Laying, first: Room, second: Room) {
+  claim if tiling.lay(first, laying) returns one and tiling.lay(second, laying) returns other {
+    every a in one.tiles {
+      every b in other.tiles {
+        if a.address == b.address {
+          a.shape == b.shape and a.is_mirrored == b.is_mirrored and a.corners == b.corners
+        }
+      }
+    }
+  }
+}
+
+// An address is the same tile in a floor as in any window.
+pub proof fn floor_agrees_with_window(tiling: Tiling, room: Room, laying: Laying, window: Window) {
+  claim if tiling.lay(room, laying) returns floor and tiling.patch(window) returns patch {
+    every laid in floor.tiles {
+      every tile in patch.tiles {
+        if laid.address == tile.address { laid.is_from(tile, laying) }
+      }
+    }
+  }
 }

@@ -9,7 +9,7 @@ part floors
 
 import ./exact/point
 import ./geometry/edges { Edge }
-import ./geometry/neighbors { are_neighbor_lists, lists_from_pairs, neighbor_lists }
+import ./geometry/neighbors { are_mutual, are_neighbor_lists, lists_from_pairs, neighbor_lists }
 import ./geometry/polygon
 import ./geometry/window as windows
 import ./growth/address as addresses

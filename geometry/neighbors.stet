@@ -39,7 +39,7 @@ spec fn has_twins(lists: [List<Size>], polygons: [List<Point>]) -> Bool {
 }
 
 // Each neighbor that's listed is another polygon, is listed once, and lists this one in turn.
-spec fn are_mutual(lists: [List<Size>]) -> Bool {
+pub spec fn are_mutual(lists: [List<Size>]) -> Bool {
   every a in 0..lists.size {
     every b: Size {
       lists[a].count(each => each == b) <= 1

@@ -37,8 +37,8 @@ pub fn Hierarchy.tiles_touching(self, region: Region) -> List<Found> {
 
   // The only other places that it looks are the seams of halves that touch the region.
   claim before Hierarchy.pieces_touching(_, searched) {
-    searched == region or any half in @pieces_touching(region) {
-      @seam_of(half.piece) is some(middle) and searched == :window(Window.around([middle]))
+    identical(searched, region) or any half in @pieces_touching(region) {
+      @seam_of(half.piece) is some(middle) and searched == Region.at(middle)
     }
   }
 
@@ -67,6 +67,7 @@ pub fn Hierarchy.tiles_touching(self, region: Region) -> List<Found> {
 
     if seams.has(middle) { continue }
     seams.add(middle)
+    prove any half in touching { @seam_of(half.piece) == middle }
     tiles.push(@unmirrored_half_at(middle))
   }
 
@@ -78,7 +79,7 @@ fn Hierarchy.unmirrored_half_at(self, middle: Point) -> Found {
   claim result.address.level == 0 and @named(result.address) == result
   claim @seam_of(result.piece) == middle
 
-  @pieces_touching(:window(Window.around([middle]))).first_where(found => {
+  @pieces_touching(Region.at(middle)).first_where(found => {
     @rule.shapes[found.piece.shape].is_half()
       and not @is_other_half(found.piece)
       and @seam_middle(found.piece) == middle

@@ -7,6 +7,9 @@ import ../rooms/room as rooms { Room }
 
 pub type Region = window(Window) | room(Room, Laying)
 
+// Returns the region that's just this point.
+pub fn Region.at(point: Point) -> Region { :window(Window.around([point])) }
+
 // Returns a window that holds the whole region.
 pub fn Region.frame(self) -> Window {
   match self {

@@ -97,7 +97,10 @@ pub fn common_area(first: [Point], second: [Point]) -> F64 {
   for (triangle, weight) in fan(first) {
     for (other, other_weight) in theirs {
       var kept = copy triangle
-      for i, a in other { kept = keep_where(kept, spot => cross(other[(i + 1) % 3] - a, spot - a)) }
+      for i, a in other {
+        kept = keep_where(kept, spot => cross(other[(i + 1) % 3] - a, spot - a))
+      }
+
       total += weight * other_weight * area(kept)
     }
   }
