@@ -1,12 +1,13 @@
 // Prints a window of a tiling as an SVG picture, with the middle tile and its neighbors picked out.
-// In a browser, point at a tile to see its address.
+// Or prints a room, with its cut tiles picked out. In a browser, point at a tile to see its
+// address.
 
 import markup
-import tilings { Patch, Point, Tile, Tiling, Window }
+import tilings { Address, Laying, Point, Room, Tiling, Window }
 
 import ./pinwheel
 
-const usage = "usage: demo kite_and_dart|rhombus|chair|pinwheel LEFT BOTTOM RIGHT TOP"
+const usage = "usage: demo kite_and_dart|rhombus|chair|pinwheel (LEFT BOTTOM RIGHT TOP | room)"
 const picture_width = 900.0
 const palette = ["#e9c893", "#35707e", "#f5e9d0", "#8fb5ad", "#5b948f"]
 
@@ -22,11 +23,11 @@ fn System.tiling(self) -> Tiling {
 }
 
 // Colors Penrose's tiles by their shape, and others by which child of their parent they are.
-fn color(tile: Tile) -> Str {
-  match tile.shape {
+fn color(shape: Str, address: Address) -> Str {
+  match shape {
     "kite" | "thick" => palette[0]
     "dart" | "thin" => palette[1]
-    else => palette[(tile.address.path.last() else 0) % palette.size]
+    else => palette[(address.path.last() else 0) % palette.size]
   }
 }
 
@@ -45,17 +46,12 @@ fn draw(tiling: Tiling, window: Window) -> Html {
     } else if is_beside {
       "#e58a5e"
     } else {
-      color(tile)
+      color(tile.shape, tile.address)
     }
 
-    // Subtracting before rounding keeps the picture sharp, however far away the window is.
-    points = tile.corners.map(corner => {
-      offset = corner.minus(window.lower_left)
-      "{(offset.x() * scale).to_fixed(2)},{((size.y() - offset.y()) * scale).to_fixed(2)}"
-    })
-
+    points = pixels(tile.corners, window)
     polygons.push("""
-      <polygon points="{points.join(" ")}" fill="{fill}"><title>{tile.address}</title></polygon>
+      <polygon points="{points}" fill="{fill}"><title>{tile.address}</title></polygon>
       """)
   }
 
@@ -64,6 +60,57 @@ fn draw(tiling: Tiling, window: Window) -> Html {
     <g stroke="#22313a" stroke-linejoin="round">{polygons}</g>
     </svg>
     """
+}
+
+// An L-shaped kitchen with a column, in millimeters.
+fn kitchen() -> Room {
+  outline = [(0, 0), (4200, 0), (4200, 1800), (2400, 1800), (2400, 3100), (0, 3100)]
+  column = [(1000, 1000), (1300, 1000), (1300, 1300), (1000, 1300)]
+  Room.new(outline.map(((x, y)) => Point.at(x, y)), [column.map(((x, y)) => Point.at(x, y))])
+}
+
+fn kitchen_laying() -> Laying {
+  Laying.new(Point.at(150, 0), Point.turn(1, 8), Point.at(2000, 1500))
+}
+
+fn draw_room(tiling: Tiling, room: Room, laying: Laying) -> Html {
+  margin = Point.at(50, 50)
+  around = Window.around(room.outline)
+  frame = Window.around([around.lower_left.minus(margin), around.upper_right.plus(margin)])
+  var paths = List<Html>()
+  for tile in tiling.lay(room, laying).tiles {
+    fill = if tile.is_whole { color(tile.shape, tile.address) } else { "#e58a5e" }
+    title = "{tile.address} keeps {(tile.share.x() * 100.0).to_fixed(1)}%"
+    rings = tile.pieces.flat_map(piece => [copy piece.outline] + piece.holes)
+    paths.push("""
+      <path d="{path(rings, frame)}" fill="{fill}"><title>{title}</title></path>
+      """)
+  }
+
+  size = frame.upper_right.minus(frame.lower_left)
+  walls = path([copy room.outline] + room.holes, frame)
+  """
+    <svg xmlns="http://www.w3.org/2000/svg" width="{picture_width}" height="{picture_width * size.y() / size.x()}">
+    <g stroke="#22313a" stroke-linejoin="round">{paths}<path d="{walls}" fill="none" stroke-width="4"/></g>
+    </svg>
+    """
+}
+
+// Returns an SVG path. Holes go the other way round from outlines, so they're left unfilled.
+fn path(rings: [List<Point>], frame: Window) -> Text {
+  rings.map(ring => "M{pixels(ring, frame)}Z").join(" ")
+}
+
+// Subtracting before rounding keeps the picture sharp, however far away the frame is.
+fn pixels(points: [Point], frame: Window) -> Text {
+  size = frame.upper_right.minus(frame.lower_left)
+  scale = picture_width / size.x()
+  pairs = points.map(point => {
+    offset = point.minus(frame.lower_left)
+    "{(offset.x() * scale).to_fixed(2)},{((size.y() - offset.y()) * scale).to_fixed(2)}"
+  })
+
+  pairs.join(" ")
 }
 
 fn read_arguments() -> (System, Window)? {
@@ -76,6 +123,13 @@ fn read_arguments() -> (System, Window)? {
 }
 
 fn main() -> u8 {
+  if Env.args() is [name, word]
+      and word.text() == "room"
+      and System.from_name(name.text()) is some(chosen) {
+    Console.print(draw_room(chosen.tiling(), kitchen(), kitchen_laying()).text())
+    return 0
+  }
+
   (system, window) = read_arguments() else {
     Log.line("{usage}")
     return 2
