@@ -1,0 +1,109 @@
+// Checks that a floor's cost follows the tiles in its room. The limits are on CPU time, and are
+// five or more times what the work takes, so a busy machine doesn't trip them.
+
+import tasks
+import tilings { Floor, Laying, OrderLine, Point, Room, Tiling }
+
+import ../geometry/polygon
+
+data Job { label: Text, cpu: Duration, tiling: Tiling, plan: Plan, laying: Laying }
+
+data Plan { outline: List<Point>, holes: List<List<Point>> = [] }
+
+// Whether the room is made and laid within the limits, and its floor is as it should be.
+fn Job.passes(self, is_right: fn(Floor) -> Bool) -> Bool {
+  limits = tasks.Limits { cpu: :total(@cpu), memory: 400 << 20 }
+  has_passed = tasks.isolated(limits: limits, () => {
+    room = Room.new(@plan.outline, @plan.holes) catch _ { return false }
+    floor = @tiling.lay(room, @laying)
+    covers(floor, @plan) and is_right(floor)
+  }) catch tasks.StopReport(report) {
+    Log.line("{@label}: {report}")
+    return false
+  }
+
+  if not has_passed { Log.line("{@label}: the answer is wrong") }
+  has_passed
+}
+
+fn covers(floor: Floor, plan: Plan) -> Bool {
+  var rest = polygon.area(plan.outline)
+  for hole in plan.holes { rest = rest.minus(polygon.area(hole)) }
+  for tile in floor.tiles { rest = rest.minus(tile.area) }
+  rest.is_zero()
+}
+
+fn outline(corners: [(Int, Int)], over: Int = 1) -> List<Point> {
+  corners.map(((x, y)) => Point.at(x, y, over))
+}
+
+fn box(left: Int, bottom: Int, right: Int, top: Int, over: Int = 1) -> List<Point> {
+  outline([(left, bottom), (right, bottom), (right, top), (left, top)], over)
+}
+
+fn chairs(label: Str, cpu: Duration, plan: Plan, laying: Laying = Laying.new()) -> Job {
+  Job { label, cpu, tiling: tilings.chair(), plan, laying }
+}
+
+// The rectangle around each of these holds millions of chairs.
+fn thin_rooms_pass() -> List<Bool> {
+  corridor = outline([(0, 0), (5000, 0), (5000, 2), (2, 2), (2, 5000), (0, 5000)])
+  slanted = outline([(0, 0), (2, 0), (3002, 2500), (3000, 2500)])
+  cloister = Plan { outline: box(0, 0, 2500, 2500), holes: [box(2, 2, 2498, 2498)] }
+  [
+    chairs("corridor", 8s, Plan { outline: corridor }).passes(floor => {
+      floor.order_list() == [OrderLine { shape: "chair", whole: 2500, cut: 9998 }]
+    }),
+    chairs("slanted corridor", 8s, Plan { outline: slanted }).passes(_ => true),
+    chairs("cloister", 8s, cloister).passes(_ => true),
+  ]
+}
+
+// A tile's cost doesn't grow with the walls that are elsewhere, and nor does a wall's.
+fn busy_rooms_pass() -> List<Bool> {
+  pipes = List.filled_by(10_000, i => {
+    (x, y) = (i % 100 * 8, i / 100 * 8)
+    box(x + 1, y + 1, x + 3, y + 3, over: 4)
+  })
+
+  saw = Plan {
+    outline: outline([(0, 0), (6000, 0)] + List.filled_by(6001, i => (6000 - i, 2 + 2 * (i % 2)))),
+    holes: List.filled_by(3000, i => box(8 * i + 3, 12, 8 * i + 5, 13, over: 4)),
+  }
+
+  // One huge tile keeps the tip of every tooth, and each of those has a pipe in it.
+  huge = Laying.new(Point.at(100_000, 0), origin: Point.at(-5, 5, over: 2))
+  [
+    chairs("pipes", 8s, Plan { outline: box(0, 0, 200, 200), holes: pipes }).passes(_ => true),
+    chairs("saw", 15s, saw).passes(_ => true),
+    chairs("saw under a huge tile", 2s, saw, huge).passes(floor => {
+      floor.tiles.any(tile => tile.pieces.count(piece => piece.holes.size == 1) == 3000)
+    }),
+  ]
+}
+
+fn fine_angles_pass() -> List<Bool> {
+  walls = outline([(0, 0), (4200, 0), (4200, 1800), (2400, 1800), (2400, 3100), (0, 3100)])
+  plan = Plan { outline: walls, holes: [box(1000, 1000, 1300, 1300)] }
+  var results = List<Bool>()
+  for (parts, whole) in [(7, 360), (123, 3600), (1234, 36_000)] {
+    laying = Laying.new(Point.at(150, 0), Point.turn(parts, whole), Point.at(2000, 1500))
+    label = "kitchen at {parts}/{whole} of a turn"
+    job = Job {
+      label,
+      cpu: 2s + 800us * whole,
+      tiling: tilings.kite_and_dart(),
+      plan: copy plan,
+      laying,
+    }
+
+    results.push(job.passes(_ => true))
+  }
+
+  results
+}
+
+fn main() -> u8 {
+  results = thin_rooms_pass() + busy_rooms_pass() + fine_angles_pass()
+  if results.has(false) { 1 } else { 0 }
+}
