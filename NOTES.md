@@ -1,7 +1,7 @@
 # Notes
 
 ## Open questions
-None.
+1. What should happen to a tile that a centerpiece covers only half of? In Penrose's tilings, and any rule with halves, an ancestor's outline runs along the seams of some tiles. Taking out just the tiles whose addresses descend from it would leave gaps and overlaps there, against rule 7. So for now each such tile is listed, and is cut to the half that's outside the centerpiece, even if its address descends from the centerpiece's.
 
 ## Rules that must always hold
 1. Two overlapping windows give identical tiles and addresses where they overlap.
@@ -12,8 +12,10 @@ None.
 6. An address names one tile, and records its chain of parents.
 7. A floor's pieces cover the room exactly, with no gap, no overlap and nothing outside it, so their areas add up exactly to the room's.
 8. Two rooms with the same laying have identical tiles and addresses where they overlap.
-9. A floor lists each tile that has some area in the room, once, however thin a sliver it keeps, and no other tile.
+9. A floor lists each tile that has some area in the room outside the centerpiece, once, however thin a sliver it keeps, and no other ordinary tile.
 10. Two tiles are neighbors in a floor exactly when a piece of one shares a stretch of edge with a piece of the other.
+11. A centerpiece that has some area in the room is listed once and ordered once.
+12. A floor without a centerpiece is exactly as it was before there were centerpieces.
 
 ## Other rules
 - A rule is accepted even if some of its shapes never appear.
@@ -27,4 +29,7 @@ None.
 - An outline or a hole that has the same corner twice touches itself, so it's refused even if it only repeats its first corner at the end.
 - A room with several faults is refused for one of them. A bad outline comes first, and then a bad hole. Two holes are named with the lower number first.
 - The same room and laying always give the same floor, in the same order. Which way round an outline or a hole goes, which corner it starts from, and any corners along a straight wall make no difference.
-- The cost of a floor follows the tiles in the room, and not the rectangle around it or what lies under its holes.
+- The cost of a floor follows the tiles in the room, and not the rectangle around it or what lies under its holes or its centerpiece.
+- A centerpiece is refused when the floor is laid, since a laying belongs to no tiling. It's refused wherever the room is.
+- An address that looking up doesn't find is refused as naming nothing, even if it has no `*`. That includes the path of a tile's mirrored half.
+- A centerpiece with no area in the room gives the very floor that no centerpiece does, in the same order.
