@@ -16,6 +16,21 @@ pub data LaidTile {
   pieces: List<Piece>,
 }
 
+// Whether this is the ancestor that the laying named, and not an ordinary tile.
+pub fn LaidTile.is_centerpiece(self) -> Bool { @address.level > 0 }
+
+// Why a laying's centerpiece was refused.
+pub type CenterpieceError = ordinary_tile(Address) | names_nothing(Address)
+
+pub CenterpieceError is Shown {
+  fn text(self) -> Text {
+    match self {
+      :ordinary_tile(address) => "the centerpiece {address} is an ordinary tile, not an ancestor"
+      :names_nothing(address) => "the centerpiece {address} names nothing in this tiling"
+    }
+  }
+}
+
 // How many tiles of one shape a floor takes.
 pub data OrderLine { shape: Text, whole: Size, cut: Size }
 
@@ -24,27 +39,45 @@ pub data OrderLine { shape: Text, whole: Size, cut: Size }
 pub type Floor { pub readonly tiles: List<LaidTile>, pub readonly neighbors: List<List<Size>> }
   claim @neighbors.size == @tiles.size and are_mutual(@neighbors)
 
-// Lays this tiling in the room, and cuts its tiles to fit.
-pub fn Tiling.lay(self, room: Room, laying: Laying) -> Floor {
-  claim every tile in result.tiles { tile.address.level == 0 and @has_laid(tile, laying) }
-  claim every tile in result.tiles {
-    any found in @hierarchy.tiles_touching(:room(room, laying)) { found.address == tile.address }
+// Lays this tiling in the room, and cuts its tiles to fit. The laying's centerpiece takes the place
+// of the tiles that descend from it.
+pub fn Tiling.lay(self, room: Room, laying: Laying) -> Floor fails CenterpieceError {
+  claim if succeeds {
+    every tile in result.tiles { @has_laid(tile, laying) }
   }
 
-  claim every i, a in result.tiles {
-    every j, b in result.tiles {
-      if a.address == b.address { i == j }
+  claim if succeeds {
+    every tile in result.tiles {
+      if tile.address.level > 0 {
+        tile.address == laying.centerpiece
+      } else {
+        any found in @hierarchy.tiles_touching(:room(room, laying)) {
+          found.address == tile.address
+        }
+      }
     }
   }
 
-  claim every address: Address {
-    if @hierarchy.should_find(address, :room(room, laying)) {
-      any tile in result.tiles { tile.address == address }
+  claim if succeeds {
+    every i, a in result.tiles {
+      every j, b in result.tiles {
+        if a.address == b.address { i == j }
+      }
     }
   }
 
-  uncut = @hierarchy.tiles_touching(:room(room, laying)).map(found => @to_tile(found))
-  prove every tile in uncut { tile.address.level == 0 and @has(tile) }
+  claim if succeeds {
+    every address: Address {
+      if @hierarchy.should_find(address, :room(room, laying)) {
+        any tile in result.tiles { tile.address == address }
+      }
+    }
+  }
+
+  centerpiece = @centerpiece_in(room, laying)
+  var uncut = @hierarchy.tiles_touching(:room(room, laying)).map(found => @to_tile(found))
+  if centerpiece is some(large) { uncut.push(large) }
+  prove every tile in uncut { @has(tile) }
   var cutter = Cutter.new(room), tiles = List<LaidTile>()
   for done, tile in uncut {
     invariant tiles.size == done and every i, laid in tiles {
@@ -58,6 +91,14 @@ pub fn Tiling.lay(self, room: Room, laying: Laying) -> Floor {
     .filter(((a, b)) => meet_in_room(room, tiles, a, b))
     .map(((a, b)) => (a.polygon, b.polygon))
   Floor { tiles, neighbors: lists_from_pairs(tiles.size, pairs) }
+}
+
+// Returns the laying's centerpiece, if it has one with some area in the room.
+fn Tiling.centerpiece_in(self, room: Room, laying: Laying) -> Tile? fails CenterpieceError {
+  address = try laying.centerpiece
+  tile = @tile(address) else fail :names_nothing(address)
+  if address.level == 0 { fail :ordinary_tile(address) }
+  if rooms.contact(room, laying.in_room(tile.corners)) is :apart { none } else { tile }
 }
 
 fn cut_to_fit(tile: Tile, laying: Laying, edit cutter: Cutter) -> LaidTile {

@@ -39,3 +39,9 @@ pub fn Address.parse(text: Str) -> Address? {
 pub fn Address.parent(self) -> Address {
   Address { level: @level + 1, path: @path[..max(@path.size - 1, 0)] }
 }
+
+// Whether `inner` is `outer`, or has it in its chain of parents.
+pub fn is_under(inner: Address, outer: Address) -> Bool {
+  generations = outer.level - inner.level
+  generations >= 0 and inner.path[..max(inner.path.size - generations, 0)] == outer.path
+}

@@ -5,7 +5,7 @@ part lineage, search_proof
 import ../exact/point { Point }
 import ../geometry/window { Window, contact }
 import ../rules/rule { Piece, Rule }
-import ./address { Address }
+import ./address { Address, is_under }
 import ./center { Center, address_ignores_start }
 import ./region { Region }
 
@@ -118,7 +118,8 @@ fn Hierarchy.seam_middle(self, half: Piece) -> Point {
   half.placement.place(corners[0].plus(corners[corners.size - 1]).scaled(1, 2))
 }
 
-// Returns the pieces of level 0 that touch the region. Only a piece that touches it is subdivided.
+// Returns the pieces of level 0 that touch the region, apart from those under its centerpiece. Only
+// a piece that touches it is subdivided, and the centerpiece never is.
 fn Hierarchy.pieces_touching(self, region: Region) -> List<Found> {
   claim @are_found(result, region) and are_distinct(result)
   claim every tile: Address {
@@ -135,6 +136,7 @@ fn Hierarchy.pieces_touching(self, region: Region) -> List<Found> {
 
   central = @central_pieces_around(region.frame())
   top = Address { level: central.size - 1, path: [] }
+  centerpiece = region.centerpiece()
   var found = List<Found>()
   var pending: List<Pending> = [
     Pending { address: top, piece: central[top.level], is_within: false },
@@ -143,6 +145,7 @@ fn Hierarchy.pieces_touching(self, region: Region) -> List<Found> {
     invariant @are_found(found, region) and @are_pending(pending, central.size, region)
     invariant @holds_each_tile_once(found, pending, region)
 
+    if centerpiece is some(ancestor) and is_under(next.address, ancestor) { continue }
     relation = if next.is_within { :within } else { region.contact(@rule.corners(next.piece)) }
     if relation is :apart { continue }
     prove @is_in_view(next.address, region)

@@ -54,6 +54,10 @@ spec fn descends(inner: Address, outer: Address) -> Bool {
   generations >= 0 and outer.path == inner.path[..max(inner.path.size - generations, 0)]
 }
 
+spec fn is_covered(address: Address, region: Region) -> Bool {
+  region.centerpiece() is some(ancestor) and descends(address, ancestor)
+}
+
 spec fn Hierarchy.is_tile_address(self, address: Address) -> Bool {
   address.level == 0 and @center.is_shortest(0, address.path)
 }
@@ -73,9 +77,11 @@ spec fn Hierarchy.is_inside(self, address: Address, region: Region) -> Bool {
 }
 
 // Whether `contact` says that the piece and each of its ancestors touch the region, and it descends
-// from each central piece that surrounds the region. That's so of any piece that touches it.
+// from each central piece that surrounds the region. That's so of any piece that touches it, unless
+// it's under the centerpiece.
 spec fn Hierarchy.is_reached(self, address: Address, region: Region) -> Bool {
   @piece_at(address) is not none
+    and not is_covered(address, region)
     and (every outer: Address {
       if descends(address, outer) and @piece_at(outer) is some(piece) {
         region.contact(@rule.corners(piece)) is not :apart
@@ -89,7 +95,8 @@ spec fn Hierarchy.is_reached(self, address: Address, region: Region) -> Bool {
     }
 }
 
-// Whether this is a tile's address, and the piece that it names touches the region.
+// Whether this is a tile's address, and the piece that it names touches the region and isn't under
+// its centerpiece.
 pub spec fn Hierarchy.should_find(self, tile: Address, region: Region) -> Bool {
   tile.level == 0 and @named(tile) is not none and @is_reached(tile, region)
 }

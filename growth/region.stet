@@ -4,6 +4,7 @@ import ../exact/point { Point }
 import ../geometry/window as windows { Contact, Window }
 import ../rooms/laying { Laying }
 import ../rooms/room as rooms { Room }
+import ./address { Address }
 
 pub type Region = window(Window) | room(Room, Laying)
 
@@ -15,6 +16,14 @@ pub fn Region.frame(self) -> Window {
   match self {
     :window(window) => window
     :room(room, laying) => Window.around(laying.in_pattern(room.outline))
+  }
+}
+
+// Returns the ancestor whose descendants aren't wanted, if there is one.
+pub fn Region.centerpiece(self) -> Address? {
+  match self {
+    :window(_) => none
+    :room(_, laying) => laying.centerpiece
   }
 }
 

@@ -2,9 +2,10 @@
 
 import ../exact/point { Point }
 import ../geometry/placement { Placement }
+import ../growth/address { Address }
 
 // The placement takes the pattern's coordinates to the room's.
-pub type Laying { placement: Placement }
+pub type Laying { placement: Placement, pub readonly centerpiece: Address? }
 
 pub type LayingError = size_not_above_zero | not_a_turn
 
@@ -19,14 +20,19 @@ pub LayingError is Shown {
 
 // Enlarges the pattern by `size`, which is a point on the x axis. Then turns it about its origin
 // until its x axis points at `turn`, such as `Point.turn(1, 8)`, and moves that origin to `origin`.
+//
+// The `centerpiece` is an ancestor that's laid as one large tile. It's checked when a tiling is
+// laid.
 pub fn Laying.new(
   size: Point = Point.at(1, 0),
   turn: Point = Point.at(1, 0),
   origin: Point = Point.zero(),
+  centerpiece: Address? = none,
 ) -> Laying fails LayingError {
   if size.y_sign() != 0 or size.x_sign() <= 0 { fail :size_not_above_zero }
   if turn.times(turn.mirrored()) != Point.at(1, 0) { fail :not_a_turn }
-  Laying { placement: Placement { is_mirrored: false, factor: size.times(turn), origin } }
+  placement = Placement { is_mirrored: false, factor: size.times(turn), origin }
+  Laying { placement, centerpiece }
 }
 
 // Takes points from the pattern's coordinates to the room's.

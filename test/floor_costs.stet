@@ -15,7 +15,7 @@ fn Job.passes(self, is_right: fn(Floor) -> Bool) -> Bool {
   limits = tasks.Limits { cpu: :total(@cpu), memory: 400 << 20 }
   has_passed = tasks.isolated(limits: limits, () => {
     room = Room.new(@plan.outline, @plan.holes) catch _ { return false }
-    floor = @tiling.lay(room, @laying)
+    floor = @tiling.lay(room, @laying) catch _ { return false }
     covers(floor, @plan) and is_right(floor)
   }) catch tasks.StopReport(report) {
     Log.line("{@label}: {report}")

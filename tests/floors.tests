@@ -1,8 +1,9 @@
 // Floors whose answers were worked out by the package's owner.
 
-import tilings { Floor, LaidTile, Laying, OrderLine, Point, Room }
+import tilings { Address, Floor, LaidTile, Laying, OrderLine, Point, Room }
 
 import ../geometry/grid { box, ell, is_same_loop, outline }
+import ./systems
 
 fn chairs(walls: [Point], holes: [List<Point>] = []) -> Floor {
   tilings.chair().lay(Room.new(walls, holes), Laying.new())
@@ -121,4 +122,100 @@ test "a kitchen in rhombuses, 10^18 from the pattern's origin" {
   expect floor.neighbors.sum(list => list.size) == 2 * 1199
   expect floor.order_list()
     == [line("thick", whole: 310, cut: 85), line("thin", whole: 197, cut: 44)]
+}
+
+fn parsed(text: Str) -> Address { Address.parse(text) else panic("it's an address") }
+
+fn chairs_around(centerpiece: Str, walls: [Point], holes: [List<Point>] = []) -> Floor {
+  tilings.chair().lay(Room.new(walls, holes), Laying.new(centerpiece: parsed(centerpiece)))
+}
+
+test "a centerpiece takes the place of its descendants" {
+  floor = chairs_around("/*", box(-1, -1, 3, 3))
+  expect floor.tiles.size == 3 and floor.whole_ones().sorted() == ["/*", "/1/0"]
+  large = floor.at("/*")
+  expect floor.tiles.filter(tile => tile.is_centerpiece()) == [copy large]
+  expect large.shape == "chair" and not large.is_mirrored
+  expect large.area == number(12) and large.share == number(1) and large.keeps([copy large.corners])
+  expect large.corners == outline([(-1, -1), (3, -1), (3, 1), (1, 1), (1, 3), (-1, 3)])
+  expect floor.at("/1/1").area == number(1)
+  expect floor.next_to("/1/0") == ["/*", "/1/1"]
+  expect floor.next_to("/*") == ["/1/0"] and floor.next_to("/1/1") == ["/1/0"]
+}
+
+test "walls cut a centerpiece" {
+  floor = chairs_around("/1/*", box(0, 0, 4, 4))
+  large = floor.at("/1/*")
+  expect large.area == number(8) and large.share == number(2, over: 3)
+  expect large.keeps([outline([(1, 1), (4, 1), (4, 3), (3, 3), (3, 4), (1, 4)])])
+  expect floor.tiles.size == 7 and floor.whole_ones() == ["/"]
+  expect floor.next_to("/1/*") == ["/", "/1/0/0/0", "/2", "/2/3", "/3", "/3/2"]
+  for address in floor.next_to("/1/*")[1..] { expect floor.at(address).area == number(1) }
+}
+
+test "a drain goes through a centerpiece" {
+  drain = box(-1, -1, 1, 1, over: 2)
+  floor = chairs_around("/*", box(-1, -1, 3, 3), [copy drain])
+  large = floor.at("/*")
+  expect not large.is_whole and large.area == number(11) and large.share == number(11, over: 12)
+  expect large.keeps([copy large.corners])
+  [hole] = large.pieces[0].holes else panic("it should have one hole")
+  expect is_same_loop(hole, drain.reversed())
+
+  undrained = chairs_around("/*", box(-1, -1, 3, 3))
+  expect floor.tiles.size == 3 and floor.neighbors == undrained.neighbors
+  for address in ["/1/0", "/1/1"] { expect floor.at(address) == undrained.at(address) }
+}
+
+test "a centerpiece that only touches the room isn't listed" {
+  floor = chairs_around("/*", box(1, 1, 3, 3))
+  expect floor == chairs(box(1, 1, 3, 3))
+  expect floor.tiles.size == 2 and floor.whole_ones() == ["/1/0"] and not floor.at("/1/1").is_whole
+  expect floor.order_list() == [line("chair", whole: 1, cut: 1)]
+}
+
+test "a centerpiece can be larger than the room" {
+  floor = chairs_around("/*/*/*/*", box(0, 0, 2, 2))
+  large = floor.at("/*/*/*/*")
+  expect floor.tiles.size == 1 and floor.neighbors == [[]]
+  expect large.area == number(4) and large.share == number(1, over: 192)
+  expect large.keeps([box(0, 0, 2, 2)])
+}
+
+test "a kitchen with a centerpiece" {
+  (size, turn, origin) = (number(150), Point.turn(1, 4), Point.at(2000, 1500))
+  floor = tilings.chair().lay(kitchen(), Laying.new(size, turn, origin, parsed("/*/*")))
+  large = floor.at("/*/*")
+  expect large.is_whole and large.area == number(1_080_000) and floor.next_to("/*/*").size == 18
+  expect large.corners
+    == outline([(2150, 1350), (2150, 2550), (1550, 2550), (1550, 1950), (950, 1950), (950, 1350)])
+  expect floor.neighbors.sum(list => list.size) == 2 * 379
+  expect tilings.chair().lay(kitchen(), Laying.new(size, turn, origin)).order_list()
+    == [line("chair", whole: 122, cut: 64)]
+}
+
+test "a custom rule has a centerpiece" {
+  floor = systems.dominoes().lay(Room.new(box(-2, -2, 4, 3)), Laying.new(centerpiece: parsed("/*")))
+  large = floor.at("/*")
+  expect large.is_whole and large.shape == "domino" and large.corners == box(-1, 0, 3, 2)
+  expect floor.next_to("/*").size == 8
+}
+
+test "a centerpiece has to be an ancestor, wherever the room is" {
+  walls = each(box(0, 0, 2, 2), box(100, 100, 102, 102))
+  for text in ["/", "/1/0"] {
+    expect chairs_around(text, walls) fails :ordinary_tile(address) and address == parsed(text)
+  }
+
+  // The last is a longer way to /*, which isn't its address.
+  for text in ["/4/*", "/4", "/1/4/*", "/0/*"] {
+    expect chairs_around(text, walls) fails :names_nothing(address) and address == parsed(text)
+  }
+}
+
+test "a refusal gives the centerpiece's address, and says what's wrong with it" {
+  expect "{tilings.CenterpieceError.ordinary_tile(parsed("/1/0"))}"
+    == "the centerpiece /1/0 is an ordinary tile, not an ancestor"
+  expect "{tilings.CenterpieceError.names_nothing(parsed("/4/*"))}"
+    == "the centerpiece /4/* names nothing in this tiling"
 }

@@ -3,6 +3,7 @@
 import tilings { Child, Point, Shape, Tiling, Window }
 
 import ../demo/pinwheel
+import ../geometry/grid { box, outline }
 import ../rules/built_in
 
 pub type System = kite_and_dart | rhombus | chair | pinwheel | sphinx | sevenths | mixed
@@ -73,6 +74,20 @@ fn mixed() -> List<Shape> {
       ],
     },
   ]
+}
+
+// The README's table tiling.
+pub fn dominoes() -> Tiling {
+  children = [
+    [(1, 0), (1, 2), (0, 2), (0, 0)],
+    [(1, 0), (3, 0), (3, 1), (1, 1)],
+    [(1, 1), (3, 1), (3, 2), (1, 2)],
+    [(4, 0), (4, 2), (3, 2), (3, 0)],
+  ]
+
+  tilings.custom([
+    self_similar("domino", box(0, 0, 2, 1), children.map(child => outline(child, 2))),
+  ])
 }
 
 fn on_squares(corners: [(Int, Int)]) -> List<Point> { corners.map(((x, y)) => Point.at(x, y)) }
