@@ -31,13 +31,15 @@ pub CenterpieceError is Shown {
   }
 }
 
-// How many tiles of one shape a floor takes.
-pub data OrderLine { shape: Text, whole: Size, cut: Size }
+// How many ordinary tiles of one shape a floor takes. Or it's the centerpiece's own line, in which
+// either `whole` or `cut` is 1.
+pub data OrderLine { shape: Text, whole: Size, cut: Size, is_centerpiece: Bool = false }
 
 // The tiles that have some area in a room. `neighbors[i]` has the position in `tiles` of each one
 // with a piece that shares a stretch of edge with a piece of `tiles[i]`.
 pub type Floor { pub readonly tiles: List<LaidTile>, pub readonly neighbors: List<List<Size>> }
   claim @neighbors.size == @tiles.size and are_mutual(@neighbors)
+  claim @tiles.count(tile => tile.is_centerpiece()) <= 1
 
 // Lays this tiling in the room, and cuts its tiles to fit. The laying's centerpiece takes the place
 // of the tiles that descend from it.
@@ -118,24 +120,34 @@ fn cut_to_fit(tile: Tile, laying: Laying, edit cutter: Cutter) -> LaidTile {
   }
 }
 
-// Returns a line for each shape in the floor, in order of name.
+// Returns a line for each shape of ordinary tile in the floor, in order of name, and then one for
+// the centerpiece.
 pub fn Floor.order_list(self) -> List<OrderLine> {
   claim every line in result { line.counts(@tiles) and line.whole + line.cut > 0 }
-  claim every tile in @tiles { result.count(line => line.shape == tile.shape) == 1 }
+  claim every tile in @tiles { result.count(line => line.is_for(tile)) == 1 }
+  claim every i, line in result {
+    if line.is_centerpiece { i == result.size - 1 and line.whole + line.cut == 1 }
+  }
 
-  var lines = Map<Text, OrderLine>()
+  var lines = Map<(Bool, Text), OrderLine>()
   for done, tile in @tiles {
-    invariant every shape, line in lines {
-      line.shape == shape and line.counts(@tiles[..done]) and line.whole + line.cut > 0
+    invariant every kind, line in lines {
+      (line.is_centerpiece, line.shape) == kind
+        and line.counts(@tiles[..done])
+        and line.whole + line.cut > 0
     }
 
-    invariant every earlier in @tiles[..done] { lines.has(earlier.shape) }
+    invariant every earlier in @tiles[..done] {
+      lines.has((earlier.is_centerpiece(), earlier.shape))
+    }
 
-    edit line = lines.get_or_insert(tile.shape, OrderLine { shape: tile.shape, whole: 0, cut: 0 })
+    (shape, is_centerpiece) = (tile.shape, tile.is_centerpiece())
+    empty = OrderLine { shape, whole: 0, cut: 0, is_centerpiece }
+    edit line = lines.get_or_insert((is_centerpiece, copy shape), empty)
     if tile.is_whole { line.whole += 1 } else { line.cut += 1 }
   }
 
-  lines.values().sorted_by(line => line.shape[..])
+  lines.values().sorted_by(line => (line.is_centerpiece, line.shape[..]))
 }
 
 // Whether two edges that overlap still do so after cutting. They do where there's floor on both
@@ -153,8 +165,12 @@ fn meet_in_room(room: Room, tiles: [LaidTile], a: Edge, b: Edge) -> Bool {
 }
 
 spec fn OrderLine.counts(self, tiles: [LaidTile]) -> Bool {
-  @whole == tiles.count(tile => tile.shape == @shape and tile.is_whole)
-    and @cut == tiles.count(tile => tile.shape == @shape and not tile.is_whole)
+  @whole == tiles.count(tile => @is_for(tile) and tile.is_whole)
+    and @cut == tiles.count(tile => @is_for(tile) and not tile.is_whole)
+}
+
+spec fn OrderLine.is_for(self, tile: LaidTile) -> Bool {
+  @shape == tile.shape and @is_centerpiece == (tile.address.level > 0)
 }
 
 // Whether this is the tile, moved to where the laying puts it.

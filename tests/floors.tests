@@ -126,6 +126,14 @@ test "a kitchen in rhombuses, 10^18 from the pattern's origin" {
 
 fn parsed(text: Str) -> Address { Address.parse(text) else panic("it's an address") }
 
+fn whole_centerpiece(shape: Str) -> OrderLine {
+  OrderLine { shape, whole: 1, cut: 0, is_centerpiece: true }
+}
+
+fn cut_centerpiece(shape: Str) -> OrderLine {
+  OrderLine { shape, whole: 0, cut: 1, is_centerpiece: true }
+}
+
 fn chairs_around(centerpiece: Str, walls: [Point], holes: [List<Point>] = []) -> Floor {
   tilings.chair().lay(Room.new(walls, holes), Laying.new(centerpiece: parsed(centerpiece)))
 }
@@ -141,6 +149,7 @@ test "a centerpiece takes the place of its descendants" {
   expect floor.at("/1/1").area == number(1)
   expect floor.next_to("/1/0") == ["/*", "/1/1"]
   expect floor.next_to("/*") == ["/1/0"] and floor.next_to("/1/1") == ["/1/0"]
+  expect floor.order_list() == [line("chair", whole: 1, cut: 1), whole_centerpiece("chair")]
 }
 
 test "walls cut a centerpiece" {
@@ -151,6 +160,7 @@ test "walls cut a centerpiece" {
   expect floor.tiles.size == 7 and floor.whole_ones() == ["/"]
   expect floor.next_to("/1/*") == ["/", "/1/0/0/0", "/2", "/2/3", "/3", "/3/2"]
   for address in floor.next_to("/1/*")[1..] { expect floor.at(address).area == number(1) }
+  expect floor.order_list() == [line("chair", whole: 1, cut: 5), cut_centerpiece("chair")]
 }
 
 test "a drain goes through a centerpiece" {
@@ -161,6 +171,7 @@ test "a drain goes through a centerpiece" {
   expect large.keeps([copy large.corners])
   [hole] = large.pieces[0].holes else panic("it should have one hole")
   expect is_same_loop(hole, drain.reversed())
+  expect floor.order_list() == [line("chair", whole: 1, cut: 1), cut_centerpiece("chair")]
 
   undrained = chairs_around("/*", box(-1, -1, 3, 3))
   expect floor.tiles.size == 3 and floor.neighbors == undrained.neighbors
@@ -180,6 +191,7 @@ test "a centerpiece can be larger than the room" {
   expect floor.tiles.size == 1 and floor.neighbors == [[]]
   expect large.area == number(4) and large.share == number(1, over: 192)
   expect large.keeps([box(0, 0, 2, 2)])
+  expect floor.order_list() == [cut_centerpiece("chair")]
 }
 
 test "a kitchen with a centerpiece" {
@@ -190,6 +202,7 @@ test "a kitchen with a centerpiece" {
   expect large.corners
     == outline([(2150, 1350), (2150, 2550), (1550, 2550), (1550, 1950), (950, 1950), (950, 1350)])
   expect floor.neighbors.sum(list => list.size) == 2 * 379
+  expect floor.order_list() == [line("chair", whole: 106, cut: 64), whole_centerpiece("chair")]
   expect tilings.chair().lay(kitchen(), Laying.new(size, turn, origin)).order_list()
     == [line("chair", whole: 122, cut: 64)]
 }
@@ -199,6 +212,7 @@ test "a custom rule has a centerpiece" {
   large = floor.at("/*")
   expect large.is_whole and large.shape == "domino" and large.corners == box(-1, 0, 3, 2)
   expect floor.next_to("/*").size == 8
+  expect floor.order_list() == [line("domino", whole: 7, cut: 8), whole_centerpiece("domino")]
 }
 
 test "a centerpiece has to be an ancestor, wherever the room is" {
