@@ -41,8 +41,12 @@ pub type Floor { pub readonly tiles: List<LaidTile>, pub readonly neighbors: Lis
   claim @neighbors.size == @tiles.size and are_mutual(@neighbors)
   claim @tiles.count(tile => tile.is_centerpiece()) <= 1
 
+// A tile that's still to be cut, in the pattern's coordinates. If the centerpiece covers one of its
+// halves, `half` has the corners of the other.
+data Blank { tile: Tile, half: List<Point>? }
+
 // Lays this tiling in the room, and cuts its tiles to fit. The laying's centerpiece takes the place
-// of the tiles that descend from it.
+// of the tiles that descend from it. A tile that it covers only half of is cut to the other half.
 pub fn Tiling.lay(self, room: Room, laying: Laying) -> Floor fails CenterpieceError {
   claim if succeeds {
     every tile in result.tiles { @has_laid(tile, laying) }
@@ -77,20 +81,25 @@ pub fn Tiling.lay(self, room: Room, laying: Laying) -> Floor fails CenterpieceEr
   }
 
   centerpiece = @centerpiece_in(room, laying)
-  var uncut = @hierarchy.tiles_touching(:room(room, laying)).map(found => @to_tile(found))
-  if centerpiece is some(large) { uncut.push(large) }
-  prove every tile in uncut { @has(tile) }
+  var blanks =
+    @hierarchy.tiles_touching(:room(room, laying)).map(found => @to_blank(found, centerpiece))
+  if centerpiece is some(tile) { blanks.push(Blank { tile, half: none }) }
+  prove every blank in blanks { @has(blank.tile) }
   var cutter = Cutter.new(room), tiles = List<LaidTile>()
-  for done, tile in uncut {
+  for done, blank in blanks {
     invariant tiles.size == done and every i, laid in tiles {
-      laid.address == uncut[i].address and laid.is_from(uncut[i], laying)
+      laid.address == blanks[i].tile.address and laid.is_from(blanks[i].tile, laying)
     }
 
-    tiles.push(cut_to_fit(tile, laying, edit cutter))
+    tiles.push(cut_to_fit(blank, laying, edit cutter))
   }
 
-  pairs = edges.overlapping(uncut.map(tile => tile.corners))
-    .filter(((a, b)) => meet_in_room(room, tiles, a, b))
+  outlines = blanks.map(blank => blank.half else blank.tile.corners)
+  pairs = edges.overlapping(outlines)
+    .filter(((a, b)) => {
+      (tiles[a.polygon].is_whole and tiles[b.polygon].is_whole)
+        or meet_in_room(room, laying, outlines, a, b)
+    })
     .map(((a, b)) => (a.polygon, b.polygon))
   Floor { tiles, neighbors: lists_from_pairs(tiles.size, pairs) }
 }
@@ -103,11 +112,37 @@ fn Tiling.centerpiece_in(self, room: Room, laying: Laying) -> Tile? fails Center
   if rooms.contact(room, laying.in_room(tile.corners)) is :apart { none } else { tile }
 }
 
-fn cut_to_fit(tile: Tile, laying: Laying, edit cutter: Cutter) -> LaidTile {
-  claim result.is_from(tile, laying)
+fn Tiling.to_blank(self, found: Found, centerpiece: Tile?) -> Blank {
+  tile = @to_tile(found)
+  shape = @hierarchy.rule.shapes[found.piece.shape]
+  large = centerpiece else return Blank { tile, half: none }
+  if not shape.is_half() { return Blank { tile, half: none } }
 
+  // The half that has the tile's address runs from corner 0 to this one, and the other runs back.
+  seam_end = shape.corners.size - 1
+  half: List<Point>? = if addresses.is_under(tile.address, large.address) {
+    tile.corners[seam_end..] + tile.corners[..1]
+  } else if polygon.is_on_outline(large.corners, @hierarchy.seam_middle(found.piece)) {
+    tile.corners[..seam_end + 1]
+  } else {
+    none
+  }
+
+  Blank { tile, half }
+}
+
+fn cut_to_fit(blank: Blank, laying: Laying, edit cutter: Cutter) -> LaidTile {
+  claim result.is_from(blank.tile, laying)
+
+  tile = blank.tile
   corners = laying.in_room(tile.corners)
-  Kept { pieces, area, share } = cutter.cut(corners)
+  Kept { pieces, area, share } = if blank.half is some(half) {
+    kept = cutter.cut(laying.in_room(half))
+    Kept { ..kept, share: kept.share.scaled(1, 2) }
+  } else {
+    cutter.cut(corners)
+  }
+
   LaidTile {
     address: tile.address,
     shape: tile.shape,
@@ -150,18 +185,18 @@ pub fn Floor.order_list(self) -> List<OrderLine> {
   lines.values().sorted_by(line => (line.is_centerpiece, line.shape[..]))
 }
 
-// Whether two edges that overlap still do so after cutting. They do where there's floor on both
-// sides.
-fn meet_in_room(room: Room, tiles: [LaidTile], a: Edge, b: Edge) -> Bool {
-  (first, second) = (tiles[a.polygon], tiles[b.polygon])
-  if first.is_whole and second.is_whole { return true }
+// Whether two edges that overlap in the pattern still do so after cutting. They do where there's
+// floor on both sides.
+fn meet_in_room(room: Room, laying: Laying, outlines: [List<Point>], a: Edge, b: Edge) -> Bool {
+  (first, second) = (outlines[a.polygon], outlines[b.polygon])
   var ends = List<Point>()
-  ends.extend([first.corners[a.corner], polygon.edge_end(first.corners, a.corner)])
-  ends.extend([second.corners[b.corner], polygon.edge_end(second.corners, b.corner)])
+  ends.extend([first[a.corner], polygon.edge_end(first, a.corner)])
+  ends.extend([second[b.corner], polygon.edge_end(second, b.corner)])
 
   // The stretch that they share is between the middle two of their four ends.
   ends.sort_with(polygon.comes_before)
-  rooms.has_part_of(room, ends[1], ends[2])
+  stretch = laying.in_room(ends[1..3])
+  rooms.has_part_of(room, stretch[0], stretch[1])
 }
 
 spec fn OrderLine.counts(self, tiles: [LaidTile]) -> Bool {

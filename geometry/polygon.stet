@@ -73,7 +73,7 @@ pub fn outlines_meet(first: [Point], second: [Point]) -> Bool {
     or second.any(corner => is_on_outline(first, corner))
 }
 
-fn is_on_outline(corners: [Point], point: Point) -> Bool {
+pub fn is_on_outline(corners: [Point], point: Point) -> Bool {
   corners.size.any_below(edge => is_between(corners[edge], edge_end(corners, edge), point))
 }
 

@@ -113,7 +113,7 @@ fn Hierarchy.is_other_half(self, piece: Piece) -> Bool {
 }
 
 // Returns a point that touches a tile's two halves, and no other piece.
-fn Hierarchy.seam_middle(self, half: Piece) -> Point {
+pub fn Hierarchy.seam_middle(self, half: Piece) -> Point {
   corners = @rule.shapes[half.shape].corners
   half.placement.place(corners[0].plus(corners[corners.size - 1]).scaled(1, 2))
 }

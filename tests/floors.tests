@@ -3,7 +3,8 @@
 import tilings { Address, Floor, LaidTile, Laying, OrderLine, Point, Room }
 
 import ../geometry/grid { box, ell, is_same_loop, outline }
-import ./systems
+import ../geometry/polygon
+import ./systems { System }
 
 fn chairs(walls: [Point], holes: [List<Point>] = []) -> Floor {
   tilings.chair().lay(Room.new(walls, holes), Laying.new())
@@ -232,4 +233,36 @@ test "a refusal gives the centerpiece's address, and says what's wrong with it" 
     == "the centerpiece /1/0 is an ordinary tile, not an ancestor"
   expect "{tilings.CenterpieceError.names_nothing(parsed("/4/*"))}"
     == "the centerpiece /4/* names nothing in this tiling"
+}
+
+// A Penrose ancestor's outline runs along seams, and a tile's address may be on either side of it.
+test "a tile that a centerpiece covers half of keeps the other half" {
+  (tiling, room) =
+    (each(System.kite_and_dart, System.rhombus).tiling(), Room.new(box(-9, -9, 9, 9)))
+  large = tiling.tile(parsed("/*/*/*/*")) else panic("it's a central ancestor")
+  floor = tiling.lay(room, Laying.new(centerpiece: large.address))
+  expect floor.area() == number(324)
+  expect floor.at("/*/*/*/*").is_whole
+    and floor.order_list().last() == whole_centerpiece(large.shape)
+
+  var do_descend = Set<Bool>()
+  for tile in tiling.lay(room, Laying.new()).tiles {
+    [start, wing, end, other_wing] = tile.corners else panic("it has four corners")
+    if not polygon.is_on_outline(large.corners, start.plus(end).scaled(1, 2)) { continue }
+    descends = tile.address.parent().parent().parent().parent() == large.address
+    do_descend.add(descends)
+
+    laid = floor.at("{tile.address}")
+    expect laid.corners == tile.corners and not laid.is_whole and laid.share == number(1, over: 2)
+    [piece] = laid.pieces else panic("it should have one piece")
+    expect Set.of(piece.outline) == Set.of([start, if descends { other_wing } else { wing }, end])
+    expect floor.next_to("{tile.address}").has("/*/*/*/*")
+  }
+
+  expect do_descend.size == 2
+}
+
+test "the path of a tile's mirrored half names nothing" {
+  laying = Laying.new(centerpiece: parsed("/1"))
+  expect tilings.kite_and_dart().lay(Room.new(box(0, 0, 2, 2)), laying) fails :names_nothing(_)
 }
