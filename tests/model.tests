@@ -108,6 +108,11 @@ pub fn common_area(first: [Point], second: [Point]) -> F64 {
   total.abs()
 }
 
+// Returns how much of a polygon is inside an outline, and not in its holes.
+pub fn area_inside(corners: [Point], outer: [Point], holes: [List<Point>]) -> F64 {
+  common_area(corners, outer) - holes.map(hole => common_area(corners, hole)).sum()
+}
+
 // Returns anticlockwise triangles, with -1 for those that had to be turned over.
 fn fan(corners: [Point]) -> List<(List<Spot>, F64)> {
   spots = corners.map(c => Spot { x: c.x(), y: c.y() })

@@ -1,7 +1,7 @@
 // Tries each rule about floors on generated rooms. Their corners are often on the tiles' own
 // corners and edges, since that's where cutting is hardest.
 
-import tilings { Floor, Laying, Piece, Point, Room, Tile, Window }
+import tilings { Address, Floor, Laying, Piece, Point, Room, Tile, Window }
 
 import ../exact/samples { offsets }
 import ../geometry/edges
@@ -18,12 +18,18 @@ data Plan { corners: [u8; 7], holes: [[u8; 3]; 4] }
 
 data Site { system: System, setting: Setting }
 
-fn Site.laying(self) -> Laying {
+type Level = Int where 1 <= it <= 4
+
+// Picks one of the tiles in or near the room, and its ancestor at this level.
+data Choice { tile: u8, level: Level }
+
+fn Site.laying(self, centerpiece: Address? = none) -> Laying {
   match @setting {
-    :plain => Laying.new()
-    :quarter => Laying.new(Point.at(3, 0), Point.turn(1, 4), Point.at(7, -3, over: 2))
-    :slanted => Laying.new(Point.at(5, 0, over: 4), Point.at(3, 4, over: 5), Point.at(-20, 9))
-    :eighth => Laying.new(turn: Point.turn(1, 8))
+    :plain => Laying.new(centerpiece: centerpiece)
+    :quarter => Laying.new(Point.at(3, 0), Point.turn(1, 4), Point.at(7, -3, over: 2), centerpiece)
+    :slanted =>
+      Laying.new(Point.at(5, 0, over: 4), Point.at(3, 4, over: 5), Point.at(-20, 9), centerpiece)
+    :eighth => Laying.new(turn: Point.turn(1, 8), centerpiece: centerpiece)
   }
 }
 
@@ -67,7 +73,16 @@ fn toward(start: Point, places: [Point], pick: u8) -> Point {
   if pick % 2 == 0 { place } else { start.plus(place.minus(start).scaled(1, 4)) }
 }
 
-fn Site.floor(self, room: Room) -> Floor { @system.tiling().lay(room, @laying()) }
+fn Site.floor(self, room: Room, centerpiece: Address? = none) -> Floor {
+  @system.tiling().lay(room, @laying(centerpiece))
+}
+
+fn Site.ancestor(self, choice: Choice) -> Address {
+  tiles = @tiles_around(box(-2, -2, 2, 2))
+  var address = copy tiles[choice.tile % tiles.size].address
+  for _ in 0..choice.level { address = address.parent() }
+  address
+}
 
 fn area_of(outline: [Point], holes: [List<Point>]) -> Point {
   var sum = polygon.signed_area(outline)
@@ -93,11 +108,9 @@ fn check_form(piece: Piece) {
   }
 }
 
-test "the pieces are well formed, and cover the room exactly" (site: Site, plan: Plan) {
-  set_time_limit(120s)
-  room = site.room(plan)
+fn check_cover(floor: Floor, room: Room) {
   var parts = List<List<Point>>(), uncovered = copy room.holes, total = Point.zero()
-  for tile in site.floor(room).tiles {
+  for tile in floor.tiles {
     var kept = Point.zero()
     for piece in tile.pieces {
       check_form(piece)
@@ -106,7 +119,8 @@ test "the pieces are well formed, and cover the room exactly" (site: Site, plan:
       kept = kept.plus(area_of(piece.outline, piece.holes))
       parts.push(piece.outline)
       for hole in piece.holes {
-        uncovered.remove(try uncovered.find_where(other => is_same_loop(hole, other)))
+        at = uncovered.find_where(other => is_same_loop(hole, other))
+        uncovered.remove(at else panic("a piece's hole should be one of the room's"))
       }
     }
 
@@ -120,6 +134,12 @@ test "the pieces are well formed, and cover the room exactly" (site: Site, plan:
   expect edges.fill_exactly(parts + uncovered, room.outline)
 }
 
+test "the pieces are well formed, and cover the room exactly" (site: Site, plan: Plan) {
+  set_time_limit(120s)
+  room = site.room(plan)
+  check_cover(site.floor(room), room)
+}
+
 test "a floor has a window's tiles, each with the area that it has in the room" (
   site: Site,
   plan: Plan,
@@ -129,8 +149,7 @@ test "a floor has a window's tiles, each with the area that it has in the room" 
   floor = site.floor(room)
   var listed = 0
   for tile in site.tiles_around(room.outline) {
-    expected = model.common_area(tile.corners, room.outline)
-      - room.holes.map(hole => model.common_area(tile.corners, hole)).sum()
+    expected = model.area_inside(tile.corners, room.outline, room.holes)
     laid = floor.tiles.first_where(laid => laid.address == tile.address) else {
       expect expected.abs() < 1.0e-9
       continue
@@ -145,9 +164,7 @@ test "a floor has a window's tiles, each with the area that it has in the room" 
   expect listed == floor.tiles.size
 }
 
-test "tiles are neighbors exactly when their pieces share a stretch" (site: Site, plan: Plan) {
-  set_time_limit(120s)
-  floor = site.floor(site.room(plan))
+fn check_neighbors(floor: Floor) {
   var outlines = List<List<Point>>(), owners = List<Size>()
   for i, tile in floor.tiles {
     outlines.extend(tile.pieces.map(piece => piece.outline))
@@ -161,6 +178,11 @@ test "tiles are neighbors exactly when their pieces share a stretch" (site: Site
   }
 
   expect floor.neighbors.map(list => Set.of(list)) == expected
+}
+
+test "tiles are neighbors exactly when their pieces share a stretch" (site: Site, plan: Plan) {
+  set_time_limit(120s)
+  check_neighbors(site.floor(site.room(plan)))
 }
 
 test "two rooms have the same tiles where they overlap" (site: Site, first: Plan, second: Plan) {
@@ -185,5 +207,79 @@ test "moving a room and its laying together moves the floor, however far" {
     expect far.tiles[i].address == tile.address and far.tiles[i].area == tile.area
     expect far.tiles[i].pieces.map(piece => piece.outline)
       == tile.pieces.map(piece => laying.in_room(piece.outline))
+  }
+}
+
+test "a floor with a centerpiece covers the room exactly, and has the right neighbors" (
+  site: Site,
+  plan: Plan,
+  choice: Choice,
+) {
+  set_time_limit(120s)
+  room = site.room(plan)
+  floor = site.floor(room, site.ancestor(choice))
+  check_cover(floor, room)
+  check_neighbors(floor)
+}
+
+test "a centerpiece takes just the area that's under it, and is listed and ordered once" (
+  site: Site,
+  plan: Plan,
+  choice: Choice,
+) {
+  set_time_limit(120s)
+  (room, address) = (site.room(plan), site.ancestor(choice))
+  (plain, floor) = (site.floor(room), site.floor(room, address))
+  ancestor = site.system.tiling().tile(address) else panic("a tile has ancestors")
+  corners = site.laying().in_room(ancestor.corners)
+  var taken = 0.0, listed = 0
+  for tile in plain.tiles {
+    lost = tile.pieces.map(piece => model.area_inside(corners, piece.outline, piece.holes)).sum()
+    taken += lost
+    laid = floor.tiles.first_where(laid => laid.address == tile.address) else {
+      expect (tile.area.x() - lost).abs() < 1.0e-9
+      continue
+    }
+
+    listed += 1
+    expect (laid.shape, laid.is_mirrored, laid.corners)
+      == (tile.shape, tile.is_mirrored, tile.corners)
+    expect (tile.area.x() - lost - laid.area.x()).abs() < 1.0e-9
+  }
+
+  large = floor.tiles.first_where(laid => laid.address == address) else {
+    expect taken.abs() < 1.0e-9 and floor == plain
+    return
+  }
+
+  expect floor.tiles.size == listed + 1 and (large.area.x() - taken).abs() < 1.0e-9
+  expect (large.shape, large.is_mirrored, large.corners)
+    == (ancestor.shape, ancestor.is_mirrored, corners)
+
+  lines = floor.order_list()
+  (ordinary, last) = (lines[..lines.size - 1], lines[lines.size - 1])
+  expect last.is_centerpiece and last.shape == large.shape
+  expect (last.whole, last.cut) == if large.is_whole { (1, 0) } else { (0, 1) }
+  expect ordinary.all(line => not line.is_centerpiece)
+  expect ordinary.map(line => line.shape).is_sorted()
+  expect ordinary.sum(line => line.whole + line.cut) == listed
+}
+
+// Generated inputs try few centerpieces in each tiling, so this goes through them in turn.
+test "each ancestor near the origin can be a centerpiece" {
+  set_time_limit(120s)
+  (site, level) = (Site { system: each(System.all), setting: :plain }, each(1..=3))
+  room = Room.new(box(-5, -4, 4, 5, over: 2))
+  var ancestors = Set<Address>()
+  for tile in site.tiles_around(box(-1, -1, 1, 1)) {
+    var address = copy tile.address
+    for _ in 0..level { address = address.parent() }
+    ancestors.add(address)
+  }
+
+  for address in ancestors {
+    floor = site.floor(room, address)
+    check_cover(floor, room)
+    check_neighbors(floor)
   }
 }
