@@ -66,8 +66,17 @@ pub fn lists_from_pairs(count: Size, pairs: [(Size, Size)]) -> List<List<Size>> 
     }
 
     if first == second { continue }  // A polygon isn't its own neighbor, whatever its edges do.
-    lists[first].push_unique(second)
-    lists[second].push_unique(first)
+
+    // A centerpiece can have a very long list. They're mutual, so only the shorter is searched.
+    is_listed = if lists[first].size <= lists[second].size {
+      lists[first].has(second)
+    } else {
+      lists[second].has(first)
+    }
+
+    if is_listed { continue }
+    lists[first].push(second)
+    lists[second].push(first)
   }
 
   lists

@@ -2,8 +2,9 @@
 // five or more times what the work takes, so a busy machine doesn't trip them.
 
 import tasks
-import tilings { Floor, Laying, OrderLine, Point, Room, Tiling }
+import tilings { Address, Floor, Laying, OrderLine, Point, Room, Tiling }
 
+import ../geometry/neighbors { lists_from_pairs }
 import ../geometry/polygon
 
 data Job { label: Text, cpu: Duration, tiling: Tiling, plan: Plan, laying: Laying }
@@ -103,7 +104,57 @@ fn fine_angles_pass() -> List<Bool> {
   results
 }
 
+fn around_center(level: Size) -> Laying { Laying.new(centerpiece: Address { level, path: [] }) }
+
+// Each of these centerpieces takes the place of millions of tiles.
+fn centerpieces_pass() -> List<Bool> {
+  // This is a step outside the central chair of level 12 on every side.
+  border = outline([
+    (-1366, -1366),
+    (6828, -1366),
+    (6828, 2732),
+    (2732, 2732),
+    (2732, 6828),
+    (-1366, 6828),
+  ])
+
+  hall = Plan { outline: box(-1_000_000, -1_000_000, 1_000_000, 1_000_000) }
+  kites = Job {
+    label: "hall in a half kite",
+    cpu: 2s,
+    tiling: tilings.kite_and_dart(),
+    plan: copy hall,
+    laying: around_center(100),
+  }
+
+  [
+    chairs("border", 10s, Plan { outline: border }, around_center(12)).passes(floor => {
+      floor.tiles.any(tile => tile.is_centerpiece() and tile.is_whole)
+    }),
+    chairs("hall in a chair that's too large for floats", 3s, hall, around_center(1100))
+      .passes(floor => floor.tiles.size == 1),
+    kites.passes(floor => floor.tiles.size == 1),
+  ]
+}
+
+// A floor whose centerpiece has this many neighbors is too slow to lay here, so this just lists
+// them.
+fn many_neighbors_pass() -> Bool {
+  count = 500_000
+  pairs: List<(Size, Size)> = List.filled_by(count, i => (i, count))
+  tasks.isolated(limits: tasks.Limits { cpu: :total(2s) }, () => {
+    lists_from_pairs(count + 1, pairs)[count].size == count
+  }) catch tasks.StopReport(report) {
+    Log.line("many neighbors: {report}")
+    false
+  }
+}
+
 fn main() -> u8 {
-  results = thin_rooms_pass() + busy_rooms_pass() + fine_angles_pass()
+  results = thin_rooms_pass()
+    + busy_rooms_pass()
+    + fine_angles_pass()
+    + centerpieces_pass()
+    + [many_neighbors_pass()]
   if results.has(false) { 1 } else { 0 }
 }
