@@ -36,10 +36,12 @@ pub CenterpieceError is Shown {
 pub data OrderLine { shape: Text, whole: Size, cut: Size, is_centerpiece: Bool = false }
 
 // The tiles that have some area in a room. `neighbors[i]` has the position in `tiles` of each one
-// with a piece that shares a stretch of edge with a piece of `tiles[i]`.
+// with a piece that shares a stretch of edge with a piece of `tiles[i]`. A centerpiece comes last.
 pub type Floor { pub readonly tiles: List<LaidTile>, pub readonly neighbors: List<List<Size>> }
   claim @neighbors.size == @tiles.size and are_mutual(@neighbors)
-  claim @tiles.count(tile => tile.is_centerpiece()) <= 1
+  claim every i, tile in @tiles {
+    if tile.is_centerpiece() { i == @tiles.size - 1 }
+  }
 
 // A tile that's still to be cut, in the pattern's coordinates. If the centerpiece covers one of its
 // halves, `half` has the corners of the other.
@@ -77,6 +79,23 @@ pub fn Tiling.lay(self, room: Room, laying: Laying) -> Floor fails CenterpieceEr
       if @hierarchy.should_find(address, :room(room, laying)) {
         any tile in result.tiles { tile.address == address }
       }
+    }
+  }
+
+  // The centerpiece is listed just if it's judged to have some area in the room.
+  claim if succeeds and laying.centerpiece is some(address) and @tile(address) returns some(large) {
+    result.tiles.any(tile => tile.address == address)
+      == (rooms.contact(room, laying.in_room(large.corners)) is not :apart)
+  }
+
+  claim match laying.centerpiece {
+    none => succeeds
+    some(address) => if @hierarchy.named(address) is none {
+      fails :names_nothing(given) and given == address
+    } else if address.level == 0 {
+      fails :ordinary_tile(given) and given == address
+    } else {
+      succeeds
     }
   }
 
@@ -164,25 +183,45 @@ pub fn Floor.order_list(self) -> List<OrderLine> {
     if line.is_centerpiece { i == result.size - 1 and line.whole + line.cut == 1 }
   }
 
-  var lines = Map<(Bool, Text), OrderLine>()
+  var lines = Map<Text, OrderLine>()
   for done, tile in @tiles {
-    invariant every kind, line in lines {
-      (line.is_centerpiece, line.shape) == kind
+    invariant every shape, line in lines {
+      line.shape == shape
+        and not line.is_centerpiece
         and line.counts(@tiles[..done])
         and line.whole + line.cut > 0
     }
 
     invariant every earlier in @tiles[..done] {
-      lines.has((earlier.is_centerpiece(), earlier.shape))
+      earlier.is_centerpiece() or lines.has(earlier.shape)
     }
 
-    (shape, is_centerpiece) = (tile.shape, tile.is_centerpiece())
-    empty = OrderLine { shape, whole: 0, cut: 0, is_centerpiece }
-    edit line = lines.get_or_insert((is_centerpiece, copy shape), empty)
+    if tile.is_centerpiece() { continue }
+    edit line = lines.get_or_insert(tile.shape, OrderLine { shape: tile.shape, whole: 0, cut: 0 })
     if tile.is_whole { line.whole += 1 } else { line.cut += 1 }
   }
 
-  lines.values().sorted_by(line => (line.is_centerpiece, line.shape[..]))
+  var list = lines.values().sorted_by(line => line.shape[..])
+  prove every line in list { not line.is_centerpiece }
+  prove every tile in @tiles {
+    tile.is_centerpiece() or list.count(line => line.shape == tile.shape) == 1
+  }
+
+  prove every tile in @tiles {
+    list.count(line => line.is_for(tile)) == if tile.is_centerpiece() { 0 } else { 1 }
+  } by {
+    count_range(list, line => line.is_for(tile))
+    if not tile.is_centerpiece() {
+      count_same(list, line => line.is_for(tile), line => line.shape == tile.shape)
+    }
+  }
+
+  if @tiles.last() is some(tile) and tile.is_centerpiece() {
+    (whole, cut) = if tile.is_whole { (1, 0) } else { (0, 1) }
+    list.push(OrderLine { shape: tile.shape, whole, cut, is_centerpiece: true })
+  }
+
+  list
 }
 
 // Whether two edges that overlap in the pattern still do so after cutting. They do where there's

@@ -24,7 +24,8 @@ pub fn Hierarchy.new(take rule: Rule) -> Hierarchy {
 }
 
 // Returns a piece for each tile that touches the region. A tile that's made of halves is stood for
-// by the half that isn't mirrored, even if the region only touches the other.
+// by the half that isn't mirrored, even if the region only touches the other. A piece that's under
+// the region's centerpiece doesn't count as touching it.
 pub fn Hierarchy.tiles_touching(self, region: Region) -> List<Found> {
   claim every found in result { found.address.level == 0 and @named(found.address) == found }
   claim every found in result { @comes_from(found, @pieces_touching(region)) }
@@ -32,6 +33,17 @@ pub fn Hierarchy.tiles_touching(self, region: Region) -> List<Found> {
   claim every tile: Address {
     if @should_find(tile, region) {
       any found in result { found.address == tile }
+    }
+  }
+
+  // A tile that descends from the centerpiece is only there for a half that doesn't.
+  claim every found in result {
+    if is_covered(found.address, region) {
+      any half in @pieces_touching(region) {
+        not is_covered(half.address, region)
+          and @seam_of(half.piece) is not none
+          and @seam_of(half.piece) == @seam_of(found.piece)
+      }
     }
   }
 
@@ -130,7 +142,9 @@ fn Hierarchy.pieces_touching(self, region: Region) -> List<Found> {
 
   claim before Rule.children(_, parent) {
     any address: Address {
-      @piece_at(address) == parent and @is_in_view(address, region)
+      @piece_at(address) == parent
+        and @is_in_view(address, region)
+        and not is_covered(address, region)
     }
   }
 

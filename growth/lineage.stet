@@ -133,10 +133,13 @@ pub proof fn parent_has_child(hierarchy: Hierarchy, address: Address) {
   }
 }
 
-// These are pieces of level 0 that are in view, each with its own address.
+// These are pieces of level 0 that are in view and not covered, each with its own address.
 spec fn Hierarchy.are_found(self, pieces: [Found], region: Region) -> Bool {
   every found in pieces {
-    found.address.level == 0 and @is_at_address(found) and @is_in_view(found.address, region)
+    found.address.level == 0
+      and @is_at_address(found)
+      and @is_in_view(found.address, region)
+      and not is_covered(found.address, region)
   }
 }
 
