@@ -144,6 +144,7 @@ fn Hierarchy.pieces_touching(self, region: Region) -> List<Found> {
     any address: Address {
       @piece_at(address) == parent
         and @is_in_view(address, region)
+        and @center.is_shortest(address.level, address.path)
         and not is_covered(address, region)
     }
   }

@@ -54,8 +54,11 @@ spec fn descends(inner: Address, outer: Address) -> Bool {
   generations >= 0 and outer.path == inner.path[..max(inner.path.size - generations, 0)]
 }
 
+// Whether the address is the region's centerpiece, or descends from it.
 spec fn is_covered(address: Address, region: Region) -> Bool {
-  region.centerpiece() is some(ancestor) and descends(address, ancestor)
+  region is :room(_, laying)
+    and laying.centerpiece is some(ancestor)
+    and descends(address, ancestor)
 }
 
 spec fn Hierarchy.is_tile_address(self, address: Address) -> Bool {
