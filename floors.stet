@@ -32,8 +32,15 @@ pub CenterpieceError is Shown {
 }
 
 // How many ordinary tiles of one shape a floor takes. Or it's the centerpiece's own line, in which
-// either `whole` or `cut` is 1.
-pub data OrderLine { shape: Text, whole: Size, cut: Size, is_centerpiece: Bool = false }
+// either `whole` or `cut` is 1. Those two counts include the tiles that are mirrored.
+pub data OrderLine {
+  shape: Text,
+  whole: Size,
+  cut: Size,
+  is_centerpiece: Bool = false,
+  mirrored_whole: Size = 0,
+  mirrored_cut: Size = 0,
+}
 
 // The tiles that have some area in a room. `neighbors[i]` has the position in `tiles` of each one
 // with a piece that shares a stretch of edge with a piece of `tiles[i]`. A centerpiece comes last.

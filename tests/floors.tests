@@ -266,3 +266,38 @@ test "the path of a tile's mirrored half names nothing" {
   laying = Laying.new(centerpiece: parsed("/1"))
   expect tilings.kite_and_dart().lay(Room.new(box(0, 0, 2, 2)), laying) fails :names_nothing(_)
 }
+
+fn kitchen_order(system: System, centerpiece: Address? = none) -> List<OrderLine> {
+  laying = Laying.new(number(150), origin: Point.at(2000, 1500), centerpiece: centerpiece)
+  system.tiling().lay(kitchen(), laying).order_list()
+}
+
+fn OrderLine.with_mirrored(self, whole: Size, cut: Size) -> OrderLine {
+  OrderLine { ..self, mirrored_whole: whole, mirrored_cut: cut }
+}
+
+test "the order list says how many tiles are mirrored" {
+  expect kitchen_order(:pinwheel)
+    == [line("triangle", whole: 402, cut: 131).with_mirrored(whole: 200, cut: 66)]
+  expect kitchen_order(:kite_and_dart)
+    == [line("dart", whole: 117, cut: 42), line("kite", whole: 184, cut: 87)]
+}
+
+test "the centerpiece's line says whether it's mirrored" {
+  expect kitchen_order(:pinwheel, parsed("/*")) == [
+    line("triangle", whole: 397, cut: 131).with_mirrored(whole: 198, cut: 66),
+    whole_centerpiece("triangle").with_mirrored(whole: 1, cut: 0),
+  ]
+  expect kitchen_order(:pinwheel, parsed("/*/*")) == [
+    line("triangle", whole: 378, cut: 130).with_mirrored(whole: 189, cut: 65),
+    cut_centerpiece("triangle"),
+  ]
+}
+
+test "a tile counts as mirrored even if its shape is symmetric" {
+  floor = System.mixed.tiling().lay(Room.new(box(-7, -7, 7, 7)), Laying.new())
+  squares = floor.tiles.filter(tile => tile.shape == "square" and tile.is_mirrored)
+  [_, square] = floor.order_list() else panic("it should have a line for each shape")
+  expect square.mirrored_whole == squares.count(tile => tile.is_whole) and square.mirrored_whole > 0
+  expect square.mirrored_cut == squares.count(tile => not tile.is_whole) and square.mirrored_cut > 0
+}
