@@ -248,6 +248,9 @@ fn meet_in_room(room: Room, laying: Laying, outlines: [List<Point>], a: Edge, b:
 spec fn OrderLine.counts(self, tiles: [LaidTile]) -> Bool {
   @whole == tiles.count(tile => @is_for(tile) and tile.is_whole)
     and @cut == tiles.count(tile => @is_for(tile) and not tile.is_whole)
+    and @mirrored_whole == tiles.count(tile => @is_for(tile) and tile.is_mirrored and tile.is_whole)
+    and @mirrored_cut
+      == tiles.count(tile => @is_for(tile) and tile.is_mirrored and not tile.is_whole)
 }
 
 spec fn OrderLine.is_for(self, tile: LaidTile) -> Bool {
