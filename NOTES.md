@@ -16,6 +16,7 @@
 10. Two tiles are neighbors in a floor exactly when a piece of one shares a stretch of edge with a piece of the other.
 11. A centerpiece that has some area in the room is listed once and ordered once.
 12. A floor without a centerpiece is exactly as it was before there were centerpieces.
+13. Each line of the order list counts exactly its own mirrored tiles, whole and cut.
 
 ## Other rules
 - A rule is accepted even if some of its shapes never appear.

@@ -205,7 +205,7 @@ pub fn Floor.order_list(self) -> List<OrderLine> {
 
     if tile.is_centerpiece() { continue }
     edit line = lines.get_or_insert(tile.shape, OrderLine { shape: tile.shape, whole: 0, cut: 0 })
-    if tile.is_whole { line.whole += 1 } else { line.cut += 1 }
+    line.add(tile)
   }
 
   var list = lines.values().sorted_by(line => line.shape[..])
@@ -224,11 +224,18 @@ pub fn Floor.order_list(self) -> List<OrderLine> {
   }
 
   if @tiles.last() is some(tile) and tile.is_centerpiece() {
-    (whole, cut) = if tile.is_whole { (1, 0) } else { (0, 1) }
-    list.push(OrderLine { shape: tile.shape, whole, cut, is_centerpiece: true })
+    var line = OrderLine { shape: tile.shape, whole: 0, cut: 0, is_centerpiece: true }
+    line.add(tile)
+    list.push(line)
   }
 
   list
+}
+
+fn OrderLine.add(edit self, tile: LaidTile) {
+  if tile.is_whole { @whole += 1 } else { @cut += 1 }
+  if not tile.is_mirrored { return }
+  if tile.is_whole { @mirrored_whole += 1 } else { @mirrored_cut += 1 }
 }
 
 // Whether two edges that overlap in the pattern still do so after cutting. They do where there's
