@@ -15,6 +15,7 @@ pub type Refusal =
   | bad_whole(Text)
   | unpaired_half(Text)
   | not_edge_to_edge(Text)
+  | tiles_differ(Text)  // This name is a tile's, so it may come from a shape's `half_of`.
 
 pub Refusal is Shown {
   fn text(self) -> Text {
@@ -38,6 +39,7 @@ pub Refusal is Shown {
       :unpaired_half(name) => "'{name}' doesn't always have its mirror image across its seam"
       :not_edge_to_edge(name) =>
         "a rule with halves has to match whole edges, but '{name}' meets a tile along part of one"
+      :tiles_differ(name) => "two tiles are named '{name}', but differ in size or shape"
     }
   }
 }

@@ -266,3 +266,40 @@ test "each rule of two half squares is accepted exactly when its seams always ma
 
   expect 0 < accepted < 256
 }
+
+test "a kite and a dart can't have one name" {
+  shapes = built_in.kite_and_dart().map(shape => Shape { ..shape, half_of: "tile" })
+  expect Rule.new(shapes) fails :tiles_differ("tile")
+  expect "{Refusal.tiles_differ("tile")}"
+    == "two tiles are named 'tile', but differ in size or shape"
+}
+
+// Half of the unit square, cut into four triangles that are copies of these shapes.
+fn triangle(name: Str, half_of: Text?, children: [Str]) -> Shape {
+  places = [
+    [(0, 0), (1, 0), (1, 1)],
+    [(1, 1), (2, 1), (2, 2)],
+    [(1, 0), (2, 0), (2, 1)],
+    [(1, 0), (1, 1), (2, 1)],
+  ]
+
+  Shape {
+    name,
+    corners: outline([(0, 0), (1, 0), (1, 1)]),
+    children: List.filled_by(4, i => Child { shape: children[i], corners: outline(places[i], 2) }),
+    half_of,
+  }
+}
+
+test "a tile that's made of halves can't have the name of a different whole one" {
+  half = triangle("h", "tile", ["h", "h", "tile", "tile"])
+  whole = triangle("tile", none, ["tile"; 4])
+  expect Rule.new(each([half, whole], [whole, half])) fails :tiles_differ("tile")
+  expect Rule.new([Shape { ..half, half_of: "square" }, whole]) succeeds
+}
+
+test "any other fault comes before one name for different tiles" {
+  var shapes = built_in.kite_and_dart().map(shape => Shape { ..shape, half_of: "tile" })
+  shapes[0].children[0].corners.swap(1, 2)
+  expect Rule.new(shapes) fails :unpaired_half(_)
+}

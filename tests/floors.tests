@@ -1,6 +1,6 @@
 // Floors whose answers were worked out by the package's owner.
 
-import tilings { Address, Floor, LaidTile, Laying, OrderLine, Point, Room }
+import tilings { Address, Child, Floor, LaidTile, Laying, OrderLine, Point, Room, Shape }
 
 import ../geometry/grid { box, ell, is_same_loop, outline }
 import ../geometry/polygon
@@ -300,4 +300,38 @@ test "a tile counts as mirrored even if its shape is symmetric" {
   [_, square] = floor.order_list() else panic("it should have a line for each shape")
   expect square.mirrored_whole == squares.count(tile => tile.is_whole) and square.mirrored_whole > 0
   expect square.mirrored_cut == squares.count(tile => not tile.is_whole) and square.mirrored_cut > 0
+}
+
+fn child(shape: Str, halves: [(Int, Int)]) -> Child { Child { shape, corners: outline(halves, 2) } }
+
+fn quarter(shape: Str, x: Int, y: Int) -> Child {
+  Child { shape, corners: box(x, y, x + 1, y + 1, over: 2) }
+}
+
+test "tiles with one name and one outline share an order line" {
+  square = Shape {
+    name: "tile",
+    corners: box(0, 0, 1, 1),
+    children: [
+      quarter("tile", 0, 0),
+      quarter("tile", 0, 1),
+      quarter("tile", 1, 1),
+      child("h", [(1, 0), (2, 0), (2, 1)]),
+      child("h", [(1, 0), (1, 1), (2, 1)]),
+    ],
+  }
+
+  half = Shape {
+    name: "h",
+    half_of: "tile",
+    corners: outline([(0, 0), (1, 0), (1, 1)]),
+    children: [
+      child("h", [(0, 0), (1, 0), (1, 1)]),
+      child("h", [(1, 1), (2, 1), (2, 2)]),
+      quarter("tile", 1, 0),
+    ],
+  }
+
+  floor = tilings.custom([square, half]).lay(Room.new(box(0, 0, 8, 8)), Laying.new())
+  expect floor.order_list().map(line => (line.shape, line.whole, line.cut)) == [("tile", 64, 0)]
 }
