@@ -39,6 +39,53 @@ pub fn area(corners: [Point]) -> Point {
   signed.scaled(signed.x_sign())
 }
 
+// Returns a simple polygon's real corners, anticlockwise from its lowest on the left.
+pub fn tidied(corners: [Point]) -> List<Point> {
+  var kept = List<Point>(), first = 0
+  for i, corner in corners {
+    before = corners[(i + corners.size - 1) % corners.size]
+    if side(before, corner, edge_end(corners, i)) != 0 { kept.push(corner) }
+  }
+
+  if signed_area(kept).x_sign() < 0 { kept.reverse() }
+  for i, corner in kept {
+    if comes_before(corner, kept[first]) { first = i }
+  }
+
+  kept[first..] + kept[..first]
+}
+
+// Returns a simple polygon's size and shape. Two polygons have the same figure exactly when one can
+// be slid and turned to cover the other, however their corners are listed.
+pub fn figure(corners: [Point]) -> List<Point> {
+  real = tidied(corners)
+  vectors = List.filled_by(real.size, edge => edge_end(real, edge).minus(real[edge]))
+
+  // Each edge gives its length squared, and then a point whose angle is the turn to the next edge.
+  var measures = List<Point>()
+  for edge, vector in vectors {
+    measures.push(vector.mirrored().times(vector))
+    measures.push(vector.mirrored().times(edge_end(vectors, edge)))
+  }
+
+  // Of the edges that the list could start from, this picks the one that makes it sort first.
+  var least = copy measures
+  for start in 2..measures.size by 2 {
+    other = measures[start..] + measures[..start]
+    if sorts_before(other, least) { least = other }
+  }
+
+  least
+}
+
+fn sorts_before(first: [Point], second: [Point]) -> Bool {
+  for i, point in first {
+    if point != second[i] { return comes_before(point, second[i]) }
+  }
+
+  false
+}
+
 // Whether the outline encloses one region, and never touches itself. A straight corner is allowed.
 pub fn is_simple(corners: [Point]) -> Bool {
   if corners.size < 3 or Set.of(corners).size < corners.size { return false }

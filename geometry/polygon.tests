@@ -47,3 +47,25 @@ test "outlines meet at a corner of either one" {
   expect outlines_meet(ell(), outline([(3, 1), (1, 3), (1, 1)]))
   expect not outlines_meet(ell(), box(1, 1, 2, 2, over: 2))
 }
+
+test "a figure doesn't depend on where an outline is, or how it's listed" {
+  (turn, start) = (each(Point.at(1, 0), Point.at(-3, 4, over: 5), Point.turn(3, 7)), each(0..7))
+  moved = (ell() + [Point.at(0, 1)]).map(corner => corner.times(turn).plus(Point.at(9, -2)))
+  listed = moved[start..] + moved[..start]
+  expect figure(each(listed, listed.reversed())) == figure(ell())
+}
+
+test "outlines that differ in size or shape have different figures" {
+  outlines = [
+    box(0, 0, 5, 5),
+    box(0, 0, 5, 5, over: 2),
+    box(0, 0, 1, 25),                           // It has the square's angles and area.
+    outline([(0, 0), (5, 0), (8, 4), (3, 4)]),  // It has the square's sides.
+    outline([(0, 0), (5, 0), (5, 5)]),
+    outline([(0, 0), (4, 0), (4, 4), (2, 5), (0, 4)]),
+    outline([(0, 0), (4, 0), (4, 4), (2, 3), (0, 4)]),  // Its roof is pushed in.
+    outline([(0, 0), (5, 0), (5, 5)]) + [Point.at(0, 5).plus(each(hairs()))],
+  ]
+
+  expect Set.of(outlines.map(corners => figure(corners))).size == outlines.size
+}

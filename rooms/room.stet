@@ -48,7 +48,8 @@ pub fn Room.new(outline: [Point], holes: [List<Point>] = []) -> Room fails RoomE
     if touches_itself(hole) { fail :hole_touches_itself(i) }
   }
 
-  (outer, inner) = (tidied(outline), holes.map(hole => tidied(hole).reversed()))
+  // Tidying means that the way a room was written down can't affect its floor.
+  (outer, inner) = (polygon.tidied(outline), holes.map(hole => polygon.tidied(hole).reversed()))
   room = Room { outline: outer, holes: inner, walls: Boundary.new([outer] + inner) }
   room.check_holes()
   room
@@ -57,23 +58,6 @@ pub fn Room.new(outline: [Point], holes: [List<Point>] = []) -> Room fails RoomE
 // This agrees with `polygon.is_simple`, which would try every pair of a long outline's edges.
 fn touches_itself(corners: [Point]) -> Bool {
   Set.of(corners).size < corners.size or Boundary.new([copy corners]).meeting() is not none
-}
-
-// Returns a simple polygon's real corners, anticlockwise from its lowest on the left. So the
-// way that a room was written down can't affect its floor.
-fn tidied(corners: [Point]) -> List<Point> {
-  var kept = List<Point>(), first = 0
-  for i, corner in corners {
-    before = corners[(i + corners.size - 1) % corners.size]
-    if polygon.side(before, corner, polygon.edge_end(corners, i)) != 0 { kept.push(corner) }
-  }
-
-  if polygon.signed_area(kept).x_sign() < 0 { kept.reverse() }
-  for i, corner in kept {
-    if polygon.comes_before(corner, kept[first]) { first = i }
-  }
-
-  kept[first..] + kept[..first]
 }
 
 fn Room.check_holes(self) fails RoomError {

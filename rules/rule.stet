@@ -53,8 +53,20 @@ spec fn are_shrunk_alike(cuts: [List<Piece>]) -> Bool {
   }
 }
 
+// Tiles with the same name have the same size and shape.
+spec fn names_tell_tiles_apart(shapes: [Shape], outlines: [List<Point>]) -> Bool {
+  outlines.size == shapes.size and every i, a in shapes {
+    every j, b in shapes {
+      if i != j and (a.half_of else a.name) == (b.half_of else b.name) {
+        polygon.figure(outlines[i]) == polygon.figure(outlines[j])
+      }
+    }
+  }
+}
+
 pub fn Rule.new(shapes: [Shape]) -> Rule fails Refusal {
   claim if succeeds { result.shapes == shapes }
+  claim if succeeds { names_tell_tiles_apart(shapes, result.tile_outlines) }
   claim if succeeds and shapes.any(shape => shape.half_of is not none) {
     check_halves(result) returned _
   }
