@@ -17,6 +17,7 @@
 11. A centerpiece that has some area in the room is listed once and ordered once.
 12. A floor without a centerpiece is exactly as it was before there were centerpieces.
 13. Each line of the order list counts exactly its own mirrored tiles, whole and cut.
+14. In an accepted rule, tiles with the same name have the same size and shape.
 
 ## Other rules
 - A rule is accepted even if some of its shapes never appear.
@@ -26,7 +27,8 @@
 - A tile made of halves has the address of the half that isn't mirrored, so its parent may hold only that half. The other half's path names no tile.
 - The same window always gives its tiles and neighbors in the same order, but no particular order is promised.
 - A window may be a line or a point. One with a side that isn't finite, or with its sides swapped, is refused.
-- A rule with several faults is refused for one of them. Repeated names and bad outlines come first, and then areas.
+- A rule with several faults is refused for one of them. Repeated names and bad outlines come first, and then areas. One name for different tiles comes last.
+- One name for different tiles is refused even if one of them would never appear. An ancestor isn't a tile for that, so a half may have the name of any tile.
 - An outline or a hole that has the same corner twice touches itself, so it's refused even if it only repeats its first corner at the end.
 - A room with several faults is refused for one of them. A bad outline comes first, and then a bad hole. Two holes are named with the lower number first.
 - The same room and laying always give the same floor, in the same order. Which way round an outline or a hole goes, which corner it starts from, and any corners along a straight wall make no difference.

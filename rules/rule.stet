@@ -87,6 +87,7 @@ pub fn Rule.new(shapes: [Shape]) -> Rule fails Refusal {
   for shape in shapes { check_fit(shape) }
   rule = Rule { shapes, cuts, tile_outlines: shapes.map(shape => shape.tile_corners()) }
   if shapes.any(shape => shape.is_half()) { check_halves(rule) }
+  check_tile_names(shapes, rule.tile_outlines)
   rule
 }
 
@@ -153,4 +154,27 @@ fn check_fit(shape: Shape) fails Refusal {
 
 fn is_filled(shape: Shape) -> Bool {
   edges.fill_exactly(shape.children.map(child => child.corners), shape.corners)
+}
+
+// An order list goes by names, so it would count two different tiles with one name as the same.
+//
+// Shapes' own names don't repeat, so of two tiles that share one, at least one is made of halves.
+// That one is its own mirror image, so there's no need to try turning either of them over.
+fn check_tile_names(shapes: [Shape], outlines: [List<Point>]) fails Refusal {
+  proved require outlines.size == shapes.size
+  claim succeeds == names_tell_tiles_apart(shapes, outlines)
+
+  var firsts = Map<Text, Size>()
+  for index, shape in shapes {
+    invariant every name, at in firsts { at < index and shapes[at].tile_name() == name }
+    invariant every i, earlier in shapes[..index] {
+      firsts.get(earlier.tile_name()) is some(at)
+        and (at == i or polygon.figure(outlines[at]) == polygon.figure(outlines[i]))
+    }
+
+    first = firsts.get_or_insert(shape.tile_name(), index)
+    if first != index and polygon.figure(outlines[first]) != polygon.figure(outlines[index]) {
+      fail :tiles_differ(shape.tile_name())
+    }
+  }
 }
