@@ -104,6 +104,47 @@ fn fine_angles_pass() -> List<Bool> {
   results
 }
 
+fn float_point(x: F64, y: F64) -> Point { Point.from_floats(x, y) else panic("both are finite") }
+
+// Lays a kitchen whose walls are a little out of square. Its lengths are floats, in units of this
+// many millimeters.
+fn slanted_kitchen(unit: F64, turn: Point) -> Floor {
+  [walls, column, [size, origin]] = [
+    outline([(0, 0), (4200, 37), (4170, 1800), (2400, 1823), (2431, 3100), (-20, 3089)]),
+    box(1000, 1000, 1300, 1300),
+    outline([(150, 0), (2000, 1500)]),
+  ].map(points => points.map(point => float_point(point.x() / unit, point.y() / unit)))
+    else panic("it has three lists")
+  tilings.kite_and_dart().lay(Room.new(walls, [column]), Laying.new(size, turn, origin))
+}
+
+// Whether the floor's floats are read within the limit. The text has the sum of its shares, the
+// count of its pieces' corners, and the sum of their coordinates.
+fn floats_pass(label: Str, cpu: Duration, floor: Floor, expected: Str) -> Bool {
+  found = tasks.isolated(limits: tasks.Limits { cpu: :total(cpu) }, () => {
+    pieces = floor.tiles.flat_map(tile => tile.pieces)
+    corners = pieces.flat_map(piece => piece.holes.join([]) + piece.outline)
+    shares = floor.tiles.map(tile => tile.share.x()).sum()
+    coordinates = corners.map(corner => corner.x() + corner.y()).sum()
+    "{shares.to_fixed(6)} {corners.size} {coordinates.to_fixed(6)}"
+  }) catch tasks.StopReport(report) {
+    Log.line("{label}: {report}")
+    return false
+  }
+
+  if found != expected { Log.line("{label}: the answer is {found}") }
+  found == expected
+}
+
+// Laying this takes longer than reading it is allowed to.
+fn slanted_kitchen_passes() -> Bool {
+  floor = slanted_kitchen(1000, Point.turn(125, 3600))
+  floor.order_list() == [
+    OrderLine { shape: "dart", whole: 110, cut: 49 },
+    OrderLine { shape: "kite", whole: 181, cut: 80 },
+  ] and floats_pass("slanted kitchen's floats", 2500ms, floor, "355.602877 1692 5417.863419")
+}
+
 fn around_center(level: Size) -> Laying { Laying.new(centerpiece: Address { level, path: [] }) }
 
 // Each of these centerpieces takes the place of millions of tiles.
@@ -155,6 +196,6 @@ fn main() -> u8 {
     + busy_rooms_pass()
     + fine_angles_pass()
     + centerpieces_pass()
-    + [many_neighbors_pass()]
+    + [slanted_kitchen_passes(), many_neighbors_pass()]
   if results.has(false) { 1 } else { 0 }
 }
