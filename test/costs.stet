@@ -1,6 +1,7 @@
 // Checks that no call costs far more than its input and its answer warrant. The limits are on CPU
 // time, and are five or more times what the work takes, so a busy machine doesn't trip them.
 
+import math { tau }
 import random
 import tasks
 import tilings { Child, Point, Shape, Tiling, Window }
@@ -146,7 +147,47 @@ fn extreme_windows_pass() -> List<Bool> {
   results
 }
 
+// Returns a point with a step toward most of these headings, and its x as floats work it out.
+fn many_steps(headings: Int) -> (Point, F64) {
+  var rng = random.new(1), point = Point.zero(), x = 0.0
+  for heading in 0..headings {
+    length = rng.below(1000)
+    point = point.plus(Point.turn(heading, headings).scaled(length))
+    x += F64(length) * (tau * F64(heading) / F64(headings)).cos()
+  }
+
+  (point, x)
+}
+
+// Returns a fraction that no float can tell from 1, whose numbers have about this many digits.
+fn long_one(digits: Int) -> Point {
+  var power = Point.at(1, 0)
+  for _ in 0..digits / 9 { power = power.scaled(999_999_937) }
+  power.plus(Point.at(1, 0)).over(power) else panic("it isn't zero")
+}
+
+// A float costs about as much as a pass over its point's digits, however many steps it has, and
+// whether it's large, small or zero.
+fn long_points_pass() -> List<Bool> {
+  var results = List<Bool>()
+  for headings in [5, 101, 720, 1024, 3600] {
+    (short, x) = many_steps(headings)
+    for digits in [20, 400, 4000, 20_000] {
+      for scale in [1.0e-30, 1.0, 1.0e30] {
+        factor = (Point.from_floats(scale, 0) else panic("it's finite")).times(long_one(digits))
+        (point, level) = (short.times(factor), short.plus(short.mirrored()).times(factor))
+        label = "{headings} headings of {digits} digits, times {scale}"
+        results.push(passes(label, 100ms + 50us * headings * (1 + digits / 2000), () => {
+          5.all_below(_ => (point.x() / (x * scale) - 1.0).abs() < 1.0e-9 and level.y() == 0.0)
+        }))
+      }
+    }
+  }
+
+  results
+}
+
 fn main() -> u8 {
-  results = large_rules_pass() + turned_rules_pass() + extreme_windows_pass()
+  results = large_rules_pass() + turned_rules_pass() + extreme_windows_pass() + long_points_pass()
   if results.has(false) { 1 } else { 0 }
 }
