@@ -57,9 +57,11 @@ fn Point.coordinate(self, axis: Axis) -> F64 {
 }
 
 fn Point.is_zero_on(self, axis: Axis) -> Bool {
+  // The denominator makes no difference, and with it each result would take a long gcd to reduce.
+  numerator = in_lowest_terms(@headings, copy @steps, :small(1))
   match axis {
-    :x => @mirrored().plus(self).is_zero()
-    :y => @mirrored() == self
+    :x => numerator.mirrored().plus(numerator).is_zero()
+    :y => numerator.mirrored() == numerator
   }
 }
 
@@ -94,7 +96,10 @@ fn Point.refined(self, axis: Axis) -> (Integer, Size) {
   var error = Integer.from_int(0)
   for length in lengths { error = error.add(length.abs().mul_int(2)) }
 
-  var bits = error.magnitude.bit_length() + 96
+  // A coordinate that isn't tiny takes few bits, since long lengths mostly come with a long
+  // denominator. A tiny one seldom takes more than `ample`, so the doubling makes a stop there.
+  ample = error.magnitude.bit_length() + 96
+  var bits = max(ample - @denominator.to_big().magnitude.bit_length(), 96)
   loop {
     var value = Integer.from_int(0)
     for i, factor in cosine.cosines(angles, 4 * @headings, bits) {
@@ -102,7 +107,7 @@ fn Point.refined(self, axis: Axis) -> (Integer, Size) {
     }
 
     if value.abs().compare(error.shl(60)) > 0 { return (value, bits) }
-    bits *= 2
+    bits = if bits < ample { min(2 * bits, ample) } else { 2 * bits }
   }
 }
 

@@ -19,15 +19,26 @@ internal fn cosines(numerators: [Int], denominator: Int, bits: Size) -> List<Int
   require denominator >= 1
 
   are_stored = numerators.all(numerator => numerator * stored_parts % denominator == 0)
-  if not are_stored or bits > stored_bits { return from_series(numerators, denominator, bits) }
-  numerators.map(numerator => {
-    parts = (numerator * stored_parts / denominator).floor_mod(stored_parts)
-    stored[min(parts, stored_parts - parts)].shr(stored_bits - bits)
-  })
+  if are_stored and bits <= stored_bits {
+    return numerators.map(numerator => {
+      stored[folded(numerator * stored_parts / denominator, stored_parts)].shr(stored_bits - bits)
+    })
+  }
+
+  // The half circle takes two series, and then as long as one more for each 64 parts of a turn.
+  if numerators.size <= 2 + denominator / 64 { return from_series(numerators, denominator, bits) }
+  all = half_circle(denominator, bits)
+  numerators.map(numerator => all[folded(numerator, denominator)])
 }
 
-// Returns the cosines of 0 to `parts / 2` parts of a turn. A series for each would slow the build,
-// so each comes from the two before it. The nth is then off by at most 3 n^2 units.
+// Returns the numerator of the angle that has the same cosine, and is at most half a turn.
+fn folded(numerator: Int, denominator: Int) -> Int {
+  reduced = numerator.floor_mod(denominator)
+  min(reduced, denominator - reduced)
+}
+
+// Returns the cosines of 0 to `parts / 2` parts of a turn. A series for each would be slow, so each
+// comes from the two before it. The nth is then off by at most 3 n^2 units.
 fn half_circle(parts: Int, bits: Size) -> List<Integer> {
   working_bits = bits + guard_bits
   var values = from_series([0, 1], parts, working_bits)
@@ -42,8 +53,7 @@ fn from_series(numerators: [Int], denominator: Int, bits: Size) -> List<Integer>
   working_bits = bits + guard_bits
   turn = full_turn(working_bits)
   numerators.map(numerator => {
-    reduced = numerator.floor_mod(denominator)
-    angle = divided(turn.mul_int(min(reduced, denominator - reduced)), denominator)
+    angle = divided(turn.mul_int(folded(numerator, denominator)), denominator)
     cosine(angle, working_bits).shr(guard_bits)
   })
 }

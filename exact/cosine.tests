@@ -30,6 +30,12 @@ test "an angle is looked up however it's written, and beyond the stored bits too
   }
 }
 
+test "cosines are the same whether they're asked for together or one at a time" {
+  (denominator, bits) = (each(1, 2, 7, 404, 2880), each(0, 130))
+  numerators = List.filled_by(denominator + 4, i => i - 2)
+  expect agree(cosines(numerators, denominator, bits), from_series(numerators, denominator, bits))
+}
+
 fn agree(found: [Integer], expected: [Integer]) -> Bool {
   found.size == expected.size and found.size.all_below(i => {
     found[i].sub(expected[i]).to_int() is some(error) and error.abs() <= 1

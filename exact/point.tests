@@ -114,6 +114,26 @@ test "coordinates have 11 digits, however many a float would lose" {
   }
 }
 
+// A power of a chord is a small difference between huge lengths, and its denominator is huge too.
+test "coordinates have 11 digits, however long and many a point's steps are" {
+  (parts, over) = (each(7, 36, 101), each(1, 3))
+  chord = Point.turn(1, parts).minus(Point.at(1, 0)).scaled(1_000_000_007, 1_000_000_009 * over)
+  length = 2.0 * (tau / F64(2 * parts)).sin() * 1_000_000_007.0 / 1_000_000_009.0 / F64(over)
+  var power = Point.at(1, 0)
+  for exponent in 1..=100 {
+    power = power.times(chord)
+    if exponent % 9 != 1 { continue }
+
+    // The chord points a quarter turn and half a part from the x axis.
+    quarter_parts = exponent * (parts + 2) % (4 * parts)
+    angle = tau * F64(quarter_parts) / F64(4 * parts)
+    for (found, factor) in [(power.x(), angle.cos()), (power.y(), angle.sin())] {
+      expected = if factor.abs() < 1.0e-9 { 0.0 } else { factor * length.powi(exponent) }
+      expect (found - expected).abs() <= 1.0e-11 * expected.abs()
+    }
+  }
+}
+
 test "a float becomes exactly that point" (x: F64, y: F64) {
   point = Point.from_floats(x, y)
   expect (point is not none) == (x.is_finite() and y.is_finite())
