@@ -1,6 +1,7 @@
 // Checks that a floor's cost follows the tiles in its room. The limits are on CPU time, and are
 // five or more times what the work takes, so a busy machine doesn't trip them.
 
+import math { pi }
 import tasks
 import tilings { Address, Floor, Laying, OrderLine, Point, Room, Tiling }
 
@@ -145,6 +146,34 @@ fn slanted_kitchen_passes() -> Bool {
   ] and floats_pass("slanted kitchen's floats", 2500ms, floor, "355.602877 1692 5417.863419")
 }
 
+// Returns corners that are exactly on a circle, so their fractions have many denominators.
+fn circle(radius: Int, corners: Int) -> List<Point> {
+  List.filled_by(corners, i => {
+    angle = pi * F64(i) / F64(corners)
+    half = float_point((10_000.0 * angle.cos()).round(), (10_000.0 * angle.sin()).round())
+    (half.over(half.mirrored()) else panic("it isn't zero")).scaled(radius)
+  })
+}
+
+// Returns the room, if it's made within the limit.
+fn Plan.room_within(self, label: Str, cpu: Duration) -> Room? {
+  tasks.isolated(limits: tasks.Limits { cpu: :total(cpu) }, () => {
+    Room.new(@outline, @holes) catch reason { panic("{label}: {reason}") }
+  }) catch tasks.StopReport(report) {
+    Log.line("{label}: {report}")
+    return none
+  }
+}
+
+fn round_room_passes() -> Bool {
+  room = Plan { outline: circle(2000, 14_400) }.room_within("round room", 1s) else return false
+  floor = tilings.chair().lay(room, Laying.new(Point.at(150, 0)))
+  is_right = floor.order_list() == [OrderLine { shape: "chair", whole: 153, cut: 65 }]
+    and floor.tiles.map(tile => tile.area.x()).sum().to_fixed(2) == "12566370.18"
+  if not is_right { Log.line("round room: the answer is wrong") }
+  is_right
+}
+
 fn around_center(level: Size) -> Laying { Laying.new(centerpiece: Address { level, path: [] }) }
 
 // Each of these centerpieces takes the place of millions of tiles.
@@ -196,6 +225,6 @@ fn main() -> u8 {
     + busy_rooms_pass()
     + fine_angles_pass()
     + centerpieces_pass()
-    + [slanted_kitchen_passes(), many_neighbors_pass()]
+    + [slanted_kitchen_passes(), round_room_passes(), many_neighbors_pass()]
   if results.has(false) { 1 } else { 0 }
 }
