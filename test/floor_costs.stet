@@ -174,6 +174,38 @@ fn round_room_passes() -> Bool {
   is_right
 }
 
+// Returns a wall that zigzags along the x axis from the origin. No two of its corners have the
+// same denominator.
+fn uneven_wall(corners: Int, over: Int) -> List<Point> {
+  List.filled_by(corners, i => {
+    Point.at(i, 0).plus(Point.at(0, if i % 2 == 0 { -over } else { over }, over: 3 * over + i))
+  })
+}
+
+// A corner's cost doesn't grow with the other corners, whatever their fractions, whichever way they
+// go round, and whether they're the outline's or a hole's.
+fn long_outlines_pass() -> List<Bool> {
+  var results = List<Bool>()
+  for (count, over, turn) in [
+    (40_000, 1000, Point.at(1, 0)),
+    (10_000, 1 << 60, Point.at(1, 0)),
+    (10_000, 1000, Point.turn(1, 5)),
+  ] {
+    corners = (uneven_wall(count, over) + [Point.at(0, count)]).map(corner => corner.times(turn))
+    around = box(-2 * count, -2 * count, 2 * count, 2 * count)
+    for plan in [
+      Plan { outline: corners },
+      Plan { outline: corners.reversed() },
+      Plan { outline: around, holes: [corners] },
+    ] {
+      room = plan.room_within("{count} corners over {over}, turned by {turn}", 150us * count)
+      results.push(room is not none)
+    }
+  }
+
+  results
+}
+
 fn around_center(level: Size) -> Laying { Laying.new(centerpiece: Address { level, path: [] }) }
 
 // Each of these centerpieces takes the place of millions of tiles.
@@ -224,6 +256,7 @@ fn main() -> u8 {
   results = thin_rooms_pass()
     + busy_rooms_pass()
     + fine_angles_pass()
+    + long_outlines_pass()
     + centerpieces_pass()
     + [slanted_kitchen_passes(), round_room_passes(), many_neighbors_pass()]
   if results.has(false) { 1 } else { 0 }
