@@ -13,7 +13,8 @@ pub fn side(start: Point, end: Point, point: Point) -> Int {
 
 // Orders points from left to right, and then upward.
 pub fn comes_before(a: Point, b: Point) -> Bool {
-  (b.minus(a).x_sign(), b.minus(a).y_sign()) > (0, 0)
+  step = b.minus(a)
+  (step.x_sign(), step.y_sign()) > (0, 0)
 }
 
 // Returns the area of the parallelogram that two vectors make, as a point on the x axis. It's
@@ -47,12 +48,14 @@ pub fn tidied(corners: [Point]) -> List<Point> {
     if side(before, corner, edge_end(corners, i)) != 0 { kept.push(corner) }
   }
 
-  if signed_area(kept).x_sign() < 0 { kept.reverse() }
   for i, corner in kept {
     if comes_before(corner, kept[first]) { first = i }
   }
 
-  kept[first..] + kept[..first]
+  // That corner is convex, so it tells which way they go. The area would too, but is far slower.
+  var ring = kept[first..] + kept[..first]
+  if side(ring[ring.size - 1], ring[0], ring[1]) < 0 { ring[1..].reverse() }
+  ring
 }
 
 // Returns a simple polygon's size and shape. Two polygons have the same figure exactly when one can

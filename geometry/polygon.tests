@@ -48,6 +48,19 @@ test "outlines meet at a corner of either one" {
   expect not outlines_meet(ell(), box(1, 1, 2, 2, over: 2))
 }
 
+test "a tidied outline goes anticlockwise from its first corner" (given: [(i8, i8); 7]) {
+  var corners = outline([(-2, -2), (2, -1), (0, 2)])
+  for i, (x, y) in given {
+    var grown = copy corners
+    grown.insert(i % corners.size, Point.at(x % 4, y % 4))
+    if is_simple(grown) { corners = grown }
+  }
+
+  ring = tidied(corners)
+  expect signed_area(ring) == area(corners) and tidied(corners.reversed()) == ring
+  expect ring[1..].all(corner => comes_before(ring[0], corner))
+}
+
 test "a figure doesn't depend on where an outline is, or how it's listed" {
   (turn, start) = (each(Point.at(1, 0), Point.at(-3, 4, over: 5), Point.turn(3, 7)), each(0..7))
   moved = (ell() + [Point.at(0, 1)]).map(corner => corner.times(turn).plus(Point.at(9, -2)))
