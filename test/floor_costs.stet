@@ -239,6 +239,37 @@ fn centerpieces_pass() -> List<Bool> {
   ]
 }
 
+// A square hall whose bottom wall was scanned, and strays up to 2 mm from the x axis.
+fn scanned_hall(stretches: Int) -> Plan {
+  wall = List.filled_by(stretches + 1, i => {
+    float_point(4800.0 * F64(i) / F64(stretches), 2.0 * F64(i * i).sin())
+  })
+
+  Plan { outline: wall + [Point.at(4800, 4800), Point.at(0, 4800)] }
+}
+
+fn scanned_halls_pass() -> List<Bool> {
+  slab = Address { level: 4, path: [] }
+  laying = Laying.new(Point.at(150, 0), origin: Point.at(750, 750), centerpiece: slab)
+  [
+    chairs("centerpiece on a scanned wall", 6s, scanned_hall(4000), laying).passes(floor => {
+      floor.order_list() == [
+        OrderLine { shape: "chair", whole: 85, cut: 19 },
+        OrderLine { shape: "chair", whole: 0, cut: 1, is_centerpiece: true },
+      ] and floor.tiles.last()?.area.x().to_fixed(3) == "17277573.908"
+    }),
+    chairs("large chairs on a scanned wall", 3s, scanned_hall(2000), Laying.new(Point.at(2400, 0)))
+      .passes(floor => {
+        kept = floor.tiles.map(
+          tile => "{tile.address} {tile.area.x().to_fixed(3)} in {tile.pieces.size}"
+        )
+        floor.tiles.all(tile => not tile.is_whole)
+          and kept.sorted().join(", ")
+            == "/ 17277599.103 in 1, /0 1199.531 in 257, /1/0 5760000.000 in 1, /2 1199.741 in 252"
+      }),
+  ]
+}
+
 // A floor whose centerpiece has this many neighbors is too slow to lay here, so this just lists
 // them.
 fn many_neighbors_pass() -> Bool {
@@ -258,6 +289,7 @@ fn main() -> u8 {
     + fine_angles_pass()
     + long_outlines_pass()
     + centerpieces_pass()
+    + scanned_halls_pass()
     + [slanted_kitchen_passes(), round_room_passes(), many_neighbors_pass()]
   if results.has(false) { 1 } else { 0 }
 }
