@@ -74,6 +74,21 @@ fn large_rules_pass() -> List<Bool> {
   results
 }
 
+// An area is quick to add up even if each child, or each of a child's corners, has a denominator of
+// its own. Neither of these rules has the right area.
+fn long_areas_pass() -> List<Bool> {
+  unit = [(0, 0), (1, 0), (1, 1), (0, 1)]
+  many_children = List.filled_by(5000, i => outline(unit, 10_000 + i))
+  many_corners = List.filled_by(5000, i => Point.at(i, 0).plus(Point.at(0, 1, over: 10_000 + i)))
+  [("children", many_children), ("corners", List.filled(1, many_corners))].map(
+    ((name, children)) => {
+      passes("5000 {name} with different denominators", 1s, () => {
+        not is_accepted(self_similar(outline(unit, 1), children))
+      })
+    }
+  )
+}
+
 fn turned(take shapes: List<Shape>, turn: Point) -> List<Shape> {
   for edit shape in shapes {
     shape.corners = shape.corners.map(corner => corner.times(turn))
@@ -188,6 +203,10 @@ fn long_points_pass() -> List<Bool> {
 }
 
 fn main() -> u8 {
-  results = large_rules_pass() + turned_rules_pass() + extreme_windows_pass() + long_points_pass()
+  results = large_rules_pass()
+    + long_areas_pass()
+    + turned_rules_pass()
+    + extreme_windows_pass()
+    + long_points_pass()
   if results.has(false) { 1 } else { 0 }
 }

@@ -270,6 +270,34 @@ fn scanned_halls_pass() -> List<Bool> {
   ]
 }
 
+// In each of these, one tile's exact area is a sum of thousands of different fractions. They come
+// from a wall that crosses its edge, from holes along that edge, or from corners inside it.
+fn long_areas_pass() -> List<Bool> {
+  pipes = List.filled_by(1200, i => List.filled_by(3, corner => {
+    angle = F64(i * i) + 2.0 * F64(corner)
+    float_point(4.0 * F64(i) + 2.0 + angle.cos(), angle.sin())
+  }))
+
+  (large, huge) = (Point.at(2400, 0), Laying.new(Point.at(100_000, 0), origin: Point.at(-9000, -9000)))
+  tilt = Point.at(100_000, 1).over(Point.at(100_000, -1)) else panic("it isn't zero")
+  kites = Job {
+    label: "large kites on a scanned wall",
+    cpu: 4s,
+    tiling: tilings.kite_and_dart(),
+    plan: scanned_hall(2000),
+    laying: Laying.new(large.scaled(2), Point.turn(1, 10)),
+  }
+
+  around = box(-5000, -5000, 5000, 5000)
+  [
+    kites,
+    chairs("tilted chairs on a scanned wall", 6s, scanned_hall(2000), Laying.new(large, tilt)),
+    chairs("pipes along an edge", 6s, Plan { outline: around, holes: pipes }, Laying.new(large)),
+    chairs("round room in one tile", 6s, Plan { outline: circle(2000, 7200) }, huge),
+    chairs("round column in one tile", 6s, Plan { outline: around, holes: [circle(2000, 7200)] }, huge),
+  ].map(job => job.passes(_ => true))
+}
+
 // A floor whose centerpiece has this many neighbors is too slow to lay here, so this just lists
 // them.
 fn many_neighbors_pass() -> Bool {
@@ -290,6 +318,7 @@ fn main() -> u8 {
     + long_outlines_pass()
     + centerpieces_pass()
     + scanned_halls_pass()
+    + long_areas_pass()
     + [slanted_kitchen_passes(), round_room_passes(), many_neighbors_pass()]
   if results.has(false) { 1 } else { 0 }
 }
