@@ -66,6 +66,19 @@ pub fn Point.plus(self, other: Point) -> Point { @plus_multiple(other, :small(1)
 
 pub fn Point.minus(self, other: Point) -> Point { @plus_multiple(other, :small(-1)) }
 
+// Adds up any number of points.
+//
+// Fractions with different denominators have an ever longer sum, and reducing it is slow. A running
+// total would reduce a long sum for every term. Adding up each half first keeps most sums short.
+pub fn sum_of(points: [Point]) -> Point {
+  decreases points.size
+
+  if points.size <= 1 { return points.first() else Point.zero() }
+  if points is [first, second] { return first.plus(second) }  // This saves copying them.
+  middle = points.size / 2
+  sum_of(points[..middle]).plus(sum_of(points[middle..]))
+}
+
 pub fn Point.negated(self) -> Point { @scaled(-1) }
 
 // Multiplies by `numerator / denominator`.

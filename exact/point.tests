@@ -41,6 +41,13 @@ test "points obey the laws of arithmetic" (first: Sample, second: Sample, third:
   expect a.times(b).over(b) == if b.is_zero() { none } else { some(a) }
 }
 
+test "a sum of many points is their running total" (samples: [Sample]) {
+  points = samples.first_items(9).map(sample => Sample { ..sample, headings: 12 }.point())
+  var total = Point.zero()
+  for point in points { total = total.plus(point) }
+  expect sum_of(points) == total
+}
+
 // Division takes a different path for each way that a divisor can equal some of its conjugates.
 test "a quotient times its divisor is the dividend, whatever turns the divisor is made of" {
   for parts in List.filled_by(40, i => i + 1) + [60, 63, 64, 105] {

@@ -1,6 +1,6 @@
 // Exact questions about polygons, which are lists of corners in either direction.
 
-import ../exact/point { Point }
+import ../exact/point { Point, sum_of }
 
 // Returns the corner at the far end of the edge that starts at corner `edge`.
 pub fn edge_end(corners: [Point], edge: Size) -> read Point { corners[(edge + 1) % corners.size] }
@@ -26,10 +26,7 @@ pub fn cross_product(first: Point, second: Point) -> Point {
 
 // Returns the area as a point on the x axis. It's negative if the corners go clockwise.
 pub fn signed_area(corners: [Point]) -> Point {
-  var sum = Point.zero()
-  for edge, start in corners {
-    sum = sum.plus(start.mirrored().times(edge_end(corners, edge)))
-  }
+  sum = sum_of(List.filled_by(corners.size, i => corners[i].mirrored().times(edge_end(corners, i))))
 
   // By the shoelace formula, the area is half of the sum's y coordinate.
   sum.minus(sum.mirrored()).times(Point.at(0, -1, over: 4))

@@ -6,7 +6,7 @@
 // Where a wall crosses an edge at a fine angle, the point can have thousands of steps. So nothing
 // here divides by such a point or multiplies two of them, and the given lines are used instead.
 
-import ../exact/point { Point, reducing_factor }
+import ../exact/point { Point, reducing_factor, sum_of }
 import ../geometry/boundary { Boundary }
 import ../geometry/polygon
 import ../geometry/segment { Segment }
@@ -47,10 +47,10 @@ pub fn Cutter.cut(edit self, corners: [Point]) -> Kept {
     }
   }
 
-  var outlines = List<List<Point>>(), holes = List<List<Point>>(), area = Point.zero()
+  var outlines = List<List<Point>>(), holes = List<List<Point>>(), areas = List<Point>()
   for ring in rings_of(stretches) {
     enclosed = signed_area(ring)
-    area = area.plus(enclosed)
+    areas.push(enclosed)
 
     // Only a hole in the room can leave a hole in a piece.
     if ring.all(stretch => stretch.is_wall) and enclosed.x_sign() < 0 {
@@ -60,6 +60,7 @@ pub fn Cutter.cut(edit self, corners: [Point]) -> Kept {
     }
   }
 
+  area = sum_of(areas)
   Kept { pieces: pieces_of(outlines, holes), area, share: @divide(area, polygon.area(corners)) }
 }
 
@@ -139,14 +140,11 @@ fn corners_of(ring: [read Stretch]) -> List<Point> {
 
 // This is the shoelace formula, in which any point on a stretch's line can stand for its start.
 fn signed_area(ring: [read Stretch]) -> Point {
-  var sum = Point.zero()
-  for stretch in ring {
-    sum = sum.plus(
-      polygon.cross_product(stretch.line.start.point, stretch.end.minus(stretch.start))
-    )
-  }
+  terms = ring.map(stretch => {
+    polygon.cross_product(stretch.line.start.point, stretch.end.minus(stretch.start))
+  })
 
-  sum.scaled(1, 2)
+  sum_of(terms).scaled(1, 2)
 }
 
 // Gives each hole to the outline that's around it.

@@ -2,7 +2,7 @@
 
 part halves
 
-import ../exact/point { Point }
+import ../exact/point { Point, sum_of }
 import ../geometry/edges
 import ../geometry/placement { Placement }
 import ../geometry/polygon
@@ -110,9 +110,7 @@ fn check_areas(shape: Shape) fails Refusal {
 }
 
 fn area_of_children(shape: Shape) -> Point {
-  var total = Point.zero()
-  for child in shape.children { total = total.plus(polygon.area(child.corners)) }
-  total
+  sum_of(shape.children.map(child => polygon.area(child.corners)))
 }
 
 // Works out which shape each child is a copy of, and how it's placed.

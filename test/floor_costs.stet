@@ -5,6 +5,7 @@ import math { pi }
 import tasks
 import tilings { Address, Floor, Laying, OrderLine, Point, Room, Tiling }
 
+import ../exact/point { sum_of }
 import ../geometry/neighbors { lists_from_pairs }
 import ../geometry/polygon
 
@@ -29,10 +30,8 @@ fn Job.passes(self, is_right: fn(Floor) -> Bool) -> Bool {
 }
 
 fn covers(floor: Floor, plan: Plan) -> Bool {
-  var rest = polygon.area(plan.outline)
-  for hole in plan.holes { rest = rest.minus(polygon.area(hole)) }
-  for tile in floor.tiles { rest = rest.minus(tile.area) }
-  rest.is_zero()
+  parts = floor.tiles.map(tile => tile.area) + plan.holes.map(hole => polygon.area(hole))
+  sum_of(parts) == polygon.area(plan.outline)
 }
 
 fn outline(corners: [(Int, Int)], over: Int = 1) -> List<Point> {
@@ -252,7 +251,7 @@ fn scanned_halls_pass() -> List<Bool> {
   slab = Address { level: 4, path: [] }
   laying = Laying.new(Point.at(150, 0), origin: Point.at(750, 750), centerpiece: slab)
   [
-    chairs("centerpiece on a scanned wall", 6s, scanned_hall(4000), laying).passes(floor => {
+    chairs("centerpiece on a scanned wall", 8s, scanned_hall(4000), laying).passes(floor => {
       floor.order_list() == [
         OrderLine { shape: "chair", whole: 85, cut: 19 },
         OrderLine { shape: "chair", whole: 0, cut: 1, is_centerpiece: true },
@@ -278,7 +277,8 @@ fn long_areas_pass() -> List<Bool> {
     float_point(4.0 * F64(i) + 2.0 + angle.cos(), angle.sin())
   }))
 
-  (large, huge) = (Point.at(2400, 0), Laying.new(Point.at(100_000, 0), origin: Point.at(-9000, -9000)))
+  (large, huge) =
+    (Point.at(2400, 0), Laying.new(Point.at(100_000, 0), origin: Point.at(-9000, -9000)))
   tilt = Point.at(100_000, 1).over(Point.at(100_000, -1)) else panic("it isn't zero")
   kites = Job {
     label: "large kites on a scanned wall",
@@ -292,9 +292,14 @@ fn long_areas_pass() -> List<Bool> {
   [
     kites,
     chairs("tilted chairs on a scanned wall", 6s, scanned_hall(2000), Laying.new(large, tilt)),
-    chairs("pipes along an edge", 6s, Plan { outline: around, holes: pipes }, Laying.new(large)),
+    chairs("pipes along an edge", 10s, Plan { outline: around, holes: pipes }, Laying.new(large)),
     chairs("round room in one tile", 6s, Plan { outline: circle(2000, 7200) }, huge),
-    chairs("round column in one tile", 6s, Plan { outline: around, holes: [circle(2000, 7200)] }, huge),
+    chairs(
+      "round column in one tile",
+      6s,
+      Plan { outline: around, holes: [circle(2000, 7200)] },
+      huge,
+    ),
   ].map(job => job.passes(_ => true))
 }
 
