@@ -57,3 +57,19 @@ test "squares and dominoes that take turns give only squares, so they miss the a
   expect all_descend_from_all(shapes) and not all_appear(shapes)
   expect not follows_advice(shapes)
 }
+
+// A unit square whose children are the shapes that have a bit in `chosen`.
+fn square(name: Size, chosen: Int) -> Shape {
+  names = [0, 1, 2].filter(other => ((chosen >> other) & 1) == 1)
+  children = List.filled_by(4, i => Child {
+    shape: "{names[i % names.size]}",
+    corners: box(i % 2, i / 2, i % 2 + 1, i / 2 + 1, over: 2),
+  })
+
+  Shape { name: "{name}", corners: box(0, 0, 1, 1), children }
+}
+
+test "every shape appears in each rule of three squares that follows the advice" {
+  shapes = [square(0, each(1..8)), square(1, each(1..8)), square(2, each(1..8))]
+  if follows_advice(shapes) { expect all_appear(shapes) }
+}
