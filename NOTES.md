@@ -20,7 +20,6 @@
 14. In an accepted rule, tiles with the same name have the same size and shape.
 
 ## Other rules
-- A rule is accepted even if some of its shapes never appear.
 - If a window or a room reaches only the mirrored half of a tile, the pieces at the middle of its seam are subdivided too, to find the tile's address. That's so even if they're under a centerpiece.
 - An address means something only in the tiling that gave it. Reordering a rule's shapes or children can change both the tiling and its addresses.
 - The central tile, `/`, lies just where its shape was drawn. The package picks which shape that is, and a shape that doesn't descend from it never appears.

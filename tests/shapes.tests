@@ -36,7 +36,10 @@ fn all_descend_from_all(shapes: [Shape]) -> Bool {
   })
 }
 
-fn follows_advice(shapes: [Shape]) -> Bool { all_descend_from_all(shapes) }
+fn follows_advice(shapes: [Shape]) -> Bool {
+  all_descend_from_all(shapes)
+    and shapes.any(shape => shape.children.any(child => child.shape == shape.name))
+}
 
 // Looks under the central ancestors, up to a level that's enough for three shapes.
 fn all_appear(shapes: [Shape]) -> Bool fails tilings.Refusal {
