@@ -1,7 +1,7 @@
 # Notes
 
 ## Open questions
-1. What should happen to a tile that a centerpiece covers only half of? In Penrose's tilings, and any rule with halves, an ancestor's outline runs along the seams of some tiles. Taking out just the tiles whose addresses descend from it would leave gaps and overlaps there, against rule 7. So for now each such tile is listed, and is cut to the half that's outside the centerpiece, even if its address descends from the centerpiece's.
+None.
 
 ## Rules that must always hold
 1. Two overlapping windows give identical tiles and addresses where they overlap.
