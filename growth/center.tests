@@ -1,20 +1,10 @@
 import ../exact/point { Point }
-import ../geometry/grid { box }
 import ../rules/built_in
-import ../rules/rule { Child, Shape }
-
-fn square(name: Str, child_shape: Str) -> Shape {
-  children = [(0, 0), (1, 0), (0, 1), (1, 1)].map(((x, y)) => Child {
-    shape: child_shape,
-    corners: box(x, y, x + 1, y + 1, over: 2),
-  })
-
-  Shape { name, corners: box(0, 0, 1, 1), children }
-}
+import ../rules/squares { quartered }
 
 test "each central piece is a child of the next, and they spread in every direction" {
-  squares = [square("a", "b"), square("b", "c"), square("c", "a")]
-  rule = Rule.new(each(built_in.chair(), built_in.kite_and_dart(), built_in.rhombus(), squares))
+  cycle = [quartered("a", ["b"]), quartered("b", ["c"]), quartered("c", ["a"])]
+  rule = Rule.new(each(built_in.chair(), built_in.kite_and_dart(), built_in.rhombus(), cycle))
   center = Center.new(rule)
   var piece = center.tile(rule)
   for level in 0..24 {
@@ -29,7 +19,7 @@ test "each central piece is a child of the next, and they spread in every direct
 }
 
 test "a shape that's nobody's child can't be central" {
-  rule = Rule.new([square("seed", "plain"), square("plain", "plain")])
+  rule = Rule.new([quartered("seed", ["plain"]), quartered("plain", ["plain"])])
   expect Center.new(rule).tile(rule).shape == 1
 }
 
@@ -43,6 +33,6 @@ test "an address starts where its path leaves the central pieces" {
 
 // Users save addresses, so the choice mustn't change from one version to the next.
 test "of two shapes that each divide into themselves, the first is central" {
-  rule = Rule.new([square("a", "a"), square("b", "b")])
+  rule = Rule.new([quartered("a", ["a"]), quartered("b", ["b"])])
   expect Center.new(rule).tile(rule).shape == 0
 }

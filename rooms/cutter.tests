@@ -1,5 +1,6 @@
 import ../exact/samples { hairs, offsets }
 import ../geometry/grid { box, ell, is_same_loop, outline }
+import ./pieces { have_outlines }
 
 fn cut(tile: [Point], walls: [Point], holes: [List<Point>] = []) -> Kept {
   room = Room.new(walls, holes)
@@ -7,15 +8,10 @@ fn cut(tile: [Point], walls: [Point], holes: [List<Point>] = []) -> Kept {
   cutter.cut(tile)
 }
 
-fn Kept.has_outlines(self, expected: [List<Point>]) -> Bool {
-  @pieces.size == expected.size
-    and expected.all(corners => @pieces.any(piece => is_same_loop(piece.outline, corners)))
-}
-
 test "a tile that fits keeps everything but its straight corners, even along a wall" {
   tile = outline([(1, 0), (4, 0), (4, 2), (2, 2), (2, 4), (0, 4), (0, 0)])
   kept = cut(each(tile, tile.reversed()), each(ell(), box(0, 0, 4, 4), box(-1, -1, 5, 5)))
-  expect kept.has_outlines([ell()]) and kept.pieces[0].holes.is_empty()
+  expect have_outlines(kept.pieces, [ell()]) and kept.pieces[0].holes.is_empty()
   expect kept.area == Point.at(12, 0) and kept.share == Point.at(1, 0)
 }
 
@@ -26,13 +22,16 @@ test "a tile that only touches the room keeps nothing" {
 
 test "parts that meet only at a point are separate pieces" {
   kept = cut(ell(), outline([(4, 0), (4, 4), (0, 4)]))
-  expect kept.has_outlines([outline([(4, 0), (4, 2), (2, 2)]), outline([(2, 2), (2, 4), (0, 4)])])
+  expect have_outlines(kept.pieces, [
+    outline([(4, 0), (4, 2), (2, 2)]),
+    outline([(2, 2), (2, 4), (0, 4)]),
+  ])
   expect kept.area == Point.at(4, 0) and kept.share == Point.at(1, 0, over: 3)
 }
 
 test "a column that touches a tile's edges twice cuts it in two" {
   kept = cut(box(0, 0, 4, 4), box(-1, -1, 5, 5), [outline([(0, 2), (2, 1), (4, 2), (2, 3)])])
-  expect kept.has_outlines([
+  expect have_outlines(kept.pieces, [
     outline([(0, 0), (4, 0), (4, 2), (2, 1), (0, 2)]),
     outline([(0, 2), (2, 3), (4, 2), (4, 4), (0, 4)]),
   ])
@@ -47,7 +46,7 @@ test "a pipe that touches a tile's outline once is a hole" {
   )
 
   kept = cut(ell(), box(-1, -1, 5, 5), [pipe])
-  expect kept.has_outlines([ell()])
+  expect have_outlines(kept.pieces, [ell()])
   expect kept.pieces[0].holes.size == 1 and is_same_loop(kept.pieces[0].holes[0], pipe)
 }
 
@@ -60,7 +59,7 @@ test "a room that's inside a tile is its piece" {
 test "each hole goes to the piece that it's in" {
   (left, right) = (box(1, 1, 2, 2), box(7, 1, 8, 2))
   kept = cut(box(0, 0, 9, 3), box(-2, -2, 11, 5), [right, box(4, -1, 5, 4), left])
-  expect kept.has_outlines([box(0, 0, 4, 3), box(5, 0, 9, 3)])
+  expect have_outlines(kept.pieces, [box(0, 0, 4, 3), box(5, 0, 9, 3)])
   for piece in kept.pieces {
     expect piece.holes == [(if piece.outline.has(Point.zero()) { left } else { right }).reversed()]
   }

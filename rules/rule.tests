@@ -1,6 +1,7 @@
 import ../exact/samples { hairs }
 import ../geometry/grid { box, outline }
 import ./built_in
+import ./squares { quartered }
 
 // A square of side 12, cut into squares that are each given as (left, bottom, side).
 fn square(children: [(Int, Int, Int)]) -> Shape {
@@ -14,7 +15,7 @@ fn square(children: [(Int, Int, Int)]) -> Shape {
   }
 }
 
-fn quarters() -> Shape { square([(0, 0, 6), (6, 0, 6), (0, 6, 6), (6, 6, 6)]) }
+fn quarters() -> Shape { quartered("square", ["square"], side: 12) }
 
 test "a rule's children are cut again in the same way" {
   rule = Rule.new([quarters()])

@@ -4,6 +4,8 @@ import tilings { Address, Child, Floor, LaidTile, Laying, OrderLine, Point, Room
 
 import ../geometry/grid { box, ell, is_same_loop, outline }
 import ../geometry/polygon
+import ../rooms/pieces { have_outlines }
+import ../rules/squares { quarter }
 import ./systems { System }
 
 fn chairs(walls: [Point], holes: [List<Point>] = []) -> Floor {
@@ -29,11 +31,6 @@ fn Floor.area(self) -> Point {
   sum
 }
 
-fn LaidTile.keeps(self, outlines: [List<Point>]) -> Bool {
-  @pieces.size == outlines.size
-    and outlines.all(corners => @pieces.any(piece => is_same_loop(piece.outline, corners)))
-}
-
 fn number(numerator: Int, over: Int = 1) -> Point { Point.at(numerator, 0, over) }
 
 fn line(shape: Str, whole: Size, cut: Size) -> OrderLine { OrderLine { shape, whole, cut } }
@@ -43,7 +40,7 @@ test "a box has a whole chair and a cut one" {
   expect floor.tiles.size == 2 and floor.whole_ones() == ["/"]
   expect floor.at("/").area == number(3) and floor.at("/").share == number(1)
   expect floor.at("/1/0").area == number(1) and floor.at("/1/0").share == number(1, over: 3)
-  expect floor.at("/1/0").keeps([box(1, 1, 2, 2)])
+  expect have_outlines(floor.at("/1/0").pieces, [box(1, 1, 2, 2)])
   expect floor.next_to("/") == ["/1/0"] and floor.next_to("/1/0") == ["/"]
   expect floor.order_list() == [line("chair", whole: 1, cut: 1)]
   expect chairs(outline([(0, 2), (2, 2), (2, 0), (1, 0), (0, 0)])) == floor
@@ -56,14 +53,17 @@ test "a floor is in the room's coordinates" {
   expect floor.at("/").area == number(30_000)
   expect floor.at("/").corners
     == outline([(1000, 500), (1000, 700), (900, 700), (900, 600), (800, 600), (800, 500)])
-  expect floor.at("/1/0").keeps([box(800, 600, 900, 700)])
+  expect have_outlines(floor.at("/1/0").pieces, [box(800, 600, 900, 700)])
 }
 
 test "a tile's pieces can meet at a point" {
   floor = chairs(outline([(2, 0), (2, 2), (0, 2)]))
   expect floor.tiles.size == 2 and floor.at("/").area == number(1)
-  expect floor.at("/").keeps([outline([(2, 0), (2, 1), (1, 1)]), outline([(1, 1), (1, 2), (0, 2)])])
-  expect floor.at("/1/0").keeps([box(1, 1, 2, 2)])
+  expect have_outlines(floor.at("/").pieces, [
+    outline([(2, 0), (2, 1), (1, 1)]),
+    outline([(1, 1), (1, 2), (0, 2)]),
+  ])
+  expect have_outlines(floor.at("/1/0").pieces, [box(1, 1, 2, 2)])
   expect floor.next_to("/") == ["/1/0"] and floor.next_to("/1/0") == ["/"]
   expect floor.order_list() == [line("chair", whole: 0, cut: 2)]
 }
@@ -73,7 +73,7 @@ test "a pipe goes through a tile" {
   expect floor.tiles.size == 5 and floor.whole_ones() == ["/0"]
   for address in ["/2", "/3", "/1/0"] { expect floor.at(address).area == number(1) }
   expect floor.at("/").area == number(23, over: 8)
-  expect floor.at("/").keeps([ell().map(corner => corner.scaled(1, 2))])
+  expect have_outlines(floor.at("/").pieces, [ell().map(corner => corner.scaled(1, 2))])
   [hole] = floor.at("/").pieces[0].holes else panic("it should have one hole")
   expect is_same_loop(hole, outline([(0, 2), (1, 3), (2, 2), (1, 1)], over: 4))
   expect floor.next_to("/1/0") == ["/"]
@@ -86,7 +86,10 @@ test "a column stands between neighbors" {
     expect floor.at(address).area == number(quarters, over: 4)
   }
 
-  expect floor.at("/1/0").keeps([box(5, 2, 6, 4, over: 2), box(2, 5, 4, 6, over: 2)])
+  expect have_outlines(floor.at("/1/0").pieces, [
+    box(5, 2, 6, 4, over: 2),
+    box(2, 5, 4, 6, over: 2),
+  ])
   expect floor.next_to("/1/0") == ["/1/1", "/2", "/3"]
 }
 
@@ -145,7 +148,9 @@ test "a centerpiece takes the place of its descendants" {
   large = floor.at("/*")
   expect floor.tiles.filter(tile => tile.is_centerpiece()) == [copy large]
   expect large.shape == "chair" and not large.is_mirrored
-  expect large.area == number(12) and large.share == number(1) and large.keeps([copy large.corners])
+  expect large.area == number(12)
+    and large.share == number(1)
+    and have_outlines(large.pieces, [copy large.corners])
   expect large.corners == outline([(-1, -1), (3, -1), (3, 1), (1, 1), (1, 3), (-1, 3)])
   expect floor.at("/1/1").area == number(1)
   expect floor.next_to("/1/0") == ["/*", "/1/1"]
@@ -157,7 +162,7 @@ test "walls cut a centerpiece" {
   floor = chairs_around("/1/*", box(0, 0, 4, 4))
   large = floor.at("/1/*")
   expect large.area == number(8) and large.share == number(2, over: 3)
-  expect large.keeps([outline([(1, 1), (4, 1), (4, 3), (3, 3), (3, 4), (1, 4)])])
+  expect have_outlines(large.pieces, [outline([(1, 1), (4, 1), (4, 3), (3, 3), (3, 4), (1, 4)])])
   expect floor.tiles.size == 7 and floor.whole_ones() == ["/"]
   expect floor.next_to("/1/*") == ["/", "/1/0/0/0", "/2", "/2/3", "/3", "/3/2"]
   for address in floor.next_to("/1/*")[1..] { expect floor.at(address).area == number(1) }
@@ -169,7 +174,7 @@ test "a drain goes through a centerpiece" {
   floor = chairs_around("/*", box(-1, -1, 3, 3), [copy drain])
   large = floor.at("/*")
   expect not large.is_whole and large.area == number(11) and large.share == number(11, over: 12)
-  expect large.keeps([copy large.corners])
+  expect have_outlines(large.pieces, [copy large.corners])
   [hole] = large.pieces[0].holes else panic("it should have one hole")
   expect is_same_loop(hole, drain.reversed())
   expect floor.order_list() == [line("chair", whole: 1, cut: 1), cut_centerpiece("chair")]
@@ -191,7 +196,7 @@ test "a centerpiece can be larger than the room" {
   large = floor.at("/*/*/*/*")
   expect floor.tiles.size == 1 and floor.neighbors == [[]]
   expect large.area == number(4) and large.share == number(1, over: 192)
-  expect large.keeps([box(0, 0, 2, 2)])
+  expect have_outlines(large.pieces, [box(0, 0, 2, 2)])
   expect floor.order_list() == [cut_centerpiece("chair")]
 }
 
@@ -303,10 +308,6 @@ test "a tile counts as mirrored even if its shape is symmetric" {
 }
 
 fn child(shape: Str, halves: [(Int, Int)]) -> Child { Child { shape, corners: outline(halves, 2) } }
-
-fn quarter(shape: Str, x: Int, y: Int) -> Child {
-  Child { shape, corners: box(x, y, x + 1, y + 1, over: 2) }
-}
 
 test "tiles with one name and one outline share an order line" {
   square = Shape {

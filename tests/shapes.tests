@@ -3,6 +3,7 @@
 import tilings { Address, Child, Laying, OrderLine, Room, Shape, Window }
 
 import ../geometry/grid { box }
+import ../rules/squares { quartered }
 
 // A 2 by 2 square divides into eight dominoes, and a 2 by 1 domino into two squares.
 fn squares_and_dominoes() -> List<Shape> {
@@ -64,12 +65,7 @@ test "squares and dominoes that take turns give only squares, so they miss the a
 // A unit square whose children are the shapes that have a bit in `chosen`.
 fn square(name: Size, chosen: Int) -> Shape {
   names = [0, 1, 2].filter(other => ((chosen >> other) & 1) == 1)
-  children = List.filled_by(4, i => Child {
-    shape: "{names[i % names.size]}",
-    corners: box(i % 2, i / 2, i % 2 + 1, i / 2 + 1, over: 2),
-  })
-
-  Shape { name: "{name}", corners: box(0, 0, 1, 1), children }
+  quartered("{name}", names.map(other => "{other}"))
 }
 
 test "every shape appears in each rule of three squares that follows the advice" {

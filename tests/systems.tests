@@ -54,23 +54,23 @@ fn mixed() -> List<Shape> {
   [
     Shape {
       name: "square",
-      corners: on_squares([(0, 0), (2, 0), (2, 2), (0, 2)]),
+      corners: outline([(0, 0), (2, 0), (2, 2), (0, 2)]),
       children: [
-        Child { shape: "square", corners: on_squares([(0, 0), (1, 0), (1, 1), (0, 1)]) },
-        Child { shape: "square", corners: on_squares([(1, 0), (1, 1), (2, 1), (2, 0)]) },
-        Child { shape: "square", corners: on_squares([(1, 2), (0, 2), (0, 1), (1, 1)]) },
-        Child { shape: "half", corners: on_squares([(1, 1), (2, 1), (2, 2)]) },
-        Child { shape: "half", corners: on_squares([(1, 1), (1, 2), (2, 2)]) },
+        Child { shape: "square", corners: outline([(0, 0), (1, 0), (1, 1), (0, 1)]) },
+        Child { shape: "square", corners: outline([(1, 0), (1, 1), (2, 1), (2, 0)]) },
+        Child { shape: "square", corners: outline([(1, 2), (0, 2), (0, 1), (1, 1)]) },
+        Child { shape: "half", corners: outline([(1, 1), (2, 1), (2, 2)]) },
+        Child { shape: "half", corners: outline([(1, 1), (1, 2), (2, 2)]) },
       ],
     },
     Shape {
       name: "half",
       half_of: "pair",
-      corners: on_squares([(0, 0), (2, 0), (2, 2)]),
+      corners: outline([(0, 0), (2, 0), (2, 2)]),
       children: [
-        Child { shape: "half", corners: on_squares([(0, 0), (1, 0), (1, 1)]) },
-        Child { shape: "half", corners: on_squares([(2, 2), (2, 1), (1, 1)]) },
-        Child { shape: "square", corners: on_squares([(1, 0), (2, 0), (2, 1), (1, 1)]) },
+        Child { shape: "half", corners: outline([(0, 0), (1, 0), (1, 1)]) },
+        Child { shape: "half", corners: outline([(2, 2), (2, 1), (1, 1)]) },
+        Child { shape: "square", corners: outline([(1, 0), (2, 0), (2, 1), (1, 1)]) },
       ],
     },
   ]
@@ -89,8 +89,6 @@ pub fn dominoes() -> Tiling {
     self_similar("domino", box(0, 0, 2, 1), children.map(child => outline(child, 2))),
   ])
 }
-
-fn on_squares(corners: [(Int, Int)]) -> List<Point> { corners.map(((x, y)) => Point.at(x, y)) }
 
 fn on_triangles(corners: [(Int, Int)], over: Int) -> List<Point> {
   corners.map(((across, up)) => Point.at(across, 0, over).plus(Point.turn(1, 6).scaled(up, over)))
