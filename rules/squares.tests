@@ -14,3 +14,14 @@ pub fn quartered(name: Str, shapes: [Text], side: Int = 1) -> Shape {
   children = List.filled_by(4, i => quarter(shapes[i % shapes.size], i % 2, i / 2, side))
   Shape { name, corners: box(0, 0, side, side), children }
 }
+
+// This is large enough for a test to redraw its children with whole numbers.
+pub fn quarters() -> Shape { quartered("square", ["square"], side: 12) }
+
+// Returns a sound rule of three whole shapes, with one more at this position among them. If that's
+// another square, it's renamed "odd".
+pub fn among_sound_shapes(odd: Shape, position: Size) -> List<Shape> {
+  var shapes = ["square", "second", "third"].map(name => Shape { ..quarters(), name })
+  shapes.insert(position, if odd.name == "square" { Shape { ..odd, name: "odd" } } else { odd })
+  shapes
+}
