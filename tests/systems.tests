@@ -5,6 +5,7 @@ import tilings { Child, Point, Shape, Tiling, Window }
 import ../demo/pinwheel
 import ../geometry/grid { box, outline }
 import ../rules/built_in
+import ../rules/squares { quarter }
 
 pub type System = kite_and_dart | rhombus | chair | pinwheel | sphinx | sevenths | mixed
 
@@ -88,6 +89,34 @@ pub fn dominoes() -> Tiling {
   tilings.custom([
     self_similar("domino", box(0, 0, 2, 1), children.map(child => outline(child, 2))),
   ])
+}
+
+// Every tile is a unit square named "tile". Some are whole, and some are made of two halves.
+pub fn squares_with_one_name() -> Tiling {
+  square = Shape {
+    name: "tile",
+    corners: box(0, 0, 1, 1),
+    children: [
+      quarter("tile", 0, 0),
+      quarter("tile", 0, 1),
+      quarter("tile", 1, 1),
+      Child { shape: "h", corners: outline([(1, 0), (2, 0), (2, 1)], 2) },
+      Child { shape: "h", corners: outline([(1, 0), (1, 1), (2, 1)], 2) },
+    ],
+  }
+
+  half = Shape {
+    name: "h",
+    half_of: "tile",
+    corners: outline([(0, 0), (1, 0), (1, 1)]),
+    children: [
+      Child { shape: "h", corners: outline([(0, 0), (1, 0), (1, 1)], 2) },
+      Child { shape: "h", corners: outline([(1, 1), (2, 1), (2, 2)], 2) },
+      quarter("tile", 1, 0),
+    ],
+  }
+
+  tilings.custom([square, half])
 }
 
 fn on_triangles(corners: [(Int, Int)], over: Int) -> List<Point> {
