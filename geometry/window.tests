@@ -9,6 +9,11 @@ test "a window's sides have to be finite and in order" {
   expect Window.new(0.5, 1.0, 0.5, 1.0).upper_right == Point.at(1, 2, over: 2)
 }
 
+test "a side that isn't finite comes before sides that are swapped" {
+  expect Window.new(1.0, 0.0, 0.0, F64.infinity()) fails reason
+    and "{reason}" == "a window's sides have to be finite numbers"
+}
+
 test "a window fits exactly around points" {
   expect Window.around(outline([(1, 5), (-2, 0), (3, 1), (0, -4)])) == Window.new(-2, -4, 3, 5)
   expect Window.around([Point.turn(1, 5)]).lower_left == Point.turn(1, 5)

@@ -21,3 +21,8 @@ test "a turn is any direction, and can't change the size" {
   expect Laying.new(turn: slope).in_room([Point.at(5, 0)]) == [Point.at(3, 4)]
   expect Laying.new(turn: each(Point.zero(), Point.at(1, 1))) fails :not_a_turn
 }
+
+test "a bad size comes before a bad turn" {
+  expect Laying.new(Point.zero(), Point.at(1, 1)) fails reason
+    and "{reason}" == "a laying's size has to be a point on the x axis that's above zero"
+}

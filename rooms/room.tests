@@ -39,6 +39,14 @@ test "a refusal says what's wrong, and with which holes" {
   expect "{RoomError.holes_meet(0, 2)}" == "holes 0 and 2 touch or overlap"
 }
 
+test "a bad outline comes before a bad hole, and that before a hole in the wrong place" {
+  expect Room.new(outline([(0, 0), (2, 2), (2, 0), (0, 2)]), [
+    outline([(5, 5), (6, 6)]),
+  ]) fails reason and "{reason}" == "the room's outline touches itself"
+  expect with_holes([box(11, 1, 12, 2), outline([(1, 1), (3, 3), (3, 1), (1, 3)])]) fails reason
+    and "{reason}" == "hole 1 touches itself"
+}
+
 test "a hair decides whether a hole touches a wall" {
   (offset, gap, way) = (each(offsets()), each(hairs()), each(-1, 0, 1))
   var hole = outline([(0, 5), (2, 4), (2, 6)]).map(corner => corner.plus(offset))

@@ -14,6 +14,11 @@ pub fn kitchen() -> Room {
   Room.new(walls, [box(1000, 1000, 1300, 1300)])
 }
 
+// How the README lays its kitchen.
+pub fn kitchen_laying(centerpiece: Address? = none) -> Laying {
+  Laying.new(number(150), Point.turn(1, 8), Point.at(2000, 1500), centerpiece)
+}
+
 pub fn chairs(walls: [Point], holes: [List<Point>] = []) -> Floor {
   tilings.chair().lay(Room.new(walls, holes), Laying.new())
 }

@@ -5,7 +5,9 @@ import tilings { Laying, Point, Room }
 
 import ../geometry/grid { box, ell, is_same_loop, outline }
 import ../rooms/pieces { have_outlines }
-import ./floor_helpers { chairs, kitchen, line, next_to, number, tile_at, total_area, whole_ones }
+import ./floor_helpers {
+  chairs, kitchen, kitchen_laying, line, next_to, number, tile_at, total_area, whole_ones,
+}
 
 test "a box has a whole chair and a cut one" {
   floor = chairs(box(0, 0, 2, 2))
@@ -75,8 +77,7 @@ test "tiles that only meet behind a wall aren't neighbors" {
 }
 
 test "a kitchen in kites and darts" {
-  laying = Laying.new(number(150), Point.turn(1, 8), Point.at(2000, 1500))
-  floor = tilings.kite_and_dart().lay(kitchen(), laying)
+  floor = tilings.kite_and_dart().lay(kitchen(), kitchen_laying())
   expect total_area(floor) == number(10_590_000)
   expect floor.tiles.sum(tile => tile.pieces.size) == 429
   expect floor.neighbors.sum(list => list.size) == 2 * 786

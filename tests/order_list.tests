@@ -3,7 +3,9 @@
 import tilings { Address, Laying, OrderLine, Point, Room }
 
 import ../geometry/grid { box }
-import ./floor_helpers { cut_centerpiece, kitchen, line, number, parsed, whole_centerpiece }
+import ./floor_helpers {
+  cut_centerpiece, kitchen, kitchen_laying, line, number, parsed, whole_centerpiece,
+}
 import ./systems { System }
 
 fn kitchen_order(system: System, centerpiece: Address? = none) -> List<OrderLine> {
@@ -44,4 +46,20 @@ test "a tile counts as mirrored even if its shape is symmetric" {
 test "tiles with one name and one outline share an order line" {
   floor = systems.squares_with_one_name().lay(Room.new(box(0, 0, 8, 8)), Laying.new())
   expect floor.order_list().map(line => (line.shape, line.whole, line.cut)) == [("tile", 64, 0)]
+}
+
+test "a half may have a tile's name, and as a centerpiece still has its own line" {
+  var shapes = System.kite_and_dart.shapes()
+  renamed = Map.of_pairs([("half kite", "dart"), ("half dart", "kite")])
+  for edit shape in shapes {
+    shape.name = renamed[shape.name]
+    for edit child in shape.children { child.shape = renamed[child.shape] }
+  }
+
+  floor = tilings.custom(shapes).lay(kitchen(), kitchen_laying(parsed("/*/*/*")))
+  expect floor.order_list() == [
+    line("dart", whole: 101, cut: 64),
+    line("kite", whole: 178, cut: 76),
+    whole_centerpiece("dart"),
+  ]
 }
