@@ -5,7 +5,7 @@
 
 pub module
 
-part floors
+part floors, order_list
 
 import ./exact/point
 import ./geometry/edges { Edge }
