@@ -19,18 +19,6 @@ pub data LaidTile {
 // Whether this is the ancestor that the laying named, and not an ordinary tile.
 pub fn LaidTile.is_centerpiece(self) -> Bool { @address.level > 0 }
 
-// Why a laying's centerpiece was refused.
-pub type CenterpieceError = ordinary_tile(Address) | names_nothing(Address)
-
-pub CenterpieceError is Shown {
-  fn text(self) -> Text {
-    match self {
-      :ordinary_tile(address) => "the centerpiece {address} is an ordinary tile, not an ancestor"
-      :names_nothing(address) => "the centerpiece {address} names nothing in this tiling"
-    }
-  }
-}
-
 // The tiles that have some area in a room. `neighbors[i]` has the position in `tiles` of each one
 // with a piece that shares a stretch of edge with a piece of `tiles[i]`. A centerpiece comes last.
 pub type Floor { pub readonly tiles: List<LaidTile>, pub readonly neighbors: List<List<Size>> }
@@ -39,9 +27,9 @@ pub type Floor { pub readonly tiles: List<LaidTile>, pub readonly neighbors: Lis
     if tile.is_centerpiece() { i == @tiles.size - 1 }
   }
 
-// A tile that's still to be cut, in the pattern's coordinates. If the centerpiece covers one of its
-// halves, `half` has the corners of the other.
-data Blank { tile: Tile, half: List<Point>? }
+// A tile that's still to be cut, in the pattern's coordinates. Only this portion of it is laid,
+// since the centerpiece covers the rest.
+data Blank { tile: Tile, portion: Portion }
 
 // Lays this tiling in the room, and cuts its tiles to fit. The laying's centerpiece takes the place
 // of the tiles that descend from it. A tile that it covers only half of is cut to the other half.
@@ -95,11 +83,28 @@ pub fn Tiling.lay(self, room: Room, laying: Laying) -> Floor fails CenterpieceEr
     }
   }
 
-  centerpiece = @centerpiece_in(room, laying)
-  var blanks =
-    @hierarchy.tiles_touching(:room(room, laying)).map(found => @to_blank(found, centerpiece))
-  if centerpiece is some(tile) { blanks.push(Blank { tile, half: none }) }
+  blanks = @blanks_for(room, laying)
   prove every blank in blanks { @has(blank.tile) }
+  tiles = cut_all(blanks, room, laying)
+  pairs = neighbor_pairs(blanks, tiles, room, laying)
+  Floor { tiles, neighbors: lists_from_pairs(tiles.size, pairs) }
+}
+
+// Returns a blank for each tile that has some area in the room, with any centerpiece last.
+fn Tiling.blanks_for(self, room: Room, laying: Laying) -> List<Blank> fails CenterpieceError {
+  centerpiece = @centerpiece_in(room, laying)
+  var blanks = @hierarchy.tiles_touching(:room(room, laying))
+    .map(found => Blank { tile: @to_tile(found), portion: @uncovered_portion(found, centerpiece) })
+
+  if centerpiece is some(tile) { blanks.push(Blank { tile, portion: :whole }) }
+  blanks
+}
+
+fn cut_all(blanks: [Blank], room: Room, laying: Laying) -> List<LaidTile> {
+  claim result.size == blanks.size and every i, laid in result {
+    laid.address == blanks[i].tile.address and laid.is_from(blanks[i].tile, laying)
+  }
+
   var cutter = Cutter.new(room), tiles = List<LaidTile>()
   for done, blank in blanks {
     invariant tiles.size == done and every i, laid in tiles {
@@ -109,41 +114,7 @@ pub fn Tiling.lay(self, room: Room, laying: Laying) -> Floor fails CenterpieceEr
     tiles.push(cut_to_fit(blank, laying, edit cutter))
   }
 
-  outlines = blanks.map(blank => blank.half else blank.tile.corners)
-  pairs = edges.overlapping(outlines)
-    .filter(((a, b)) => {
-      (tiles[a.polygon].is_whole and tiles[b.polygon].is_whole)
-        or meet_in_room(room, laying, outlines, a, b)
-    })
-    .map(((a, b)) => (a.polygon, b.polygon))
-  Floor { tiles, neighbors: lists_from_pairs(tiles.size, pairs) }
-}
-
-// Returns the laying's centerpiece, if it has one with some area in the room.
-fn Tiling.centerpiece_in(self, room: Room, laying: Laying) -> Tile? fails CenterpieceError {
-  address = try laying.centerpiece
-  tile = @tile(address) else fail :names_nothing(address)
-  if address.level == 0 { fail :ordinary_tile(address) }
-  if rooms.contact(room, laying.in_room(tile.corners)) is :apart { none } else { tile }
-}
-
-fn Tiling.to_blank(self, found: Found, centerpiece: Tile?) -> Blank {
-  tile = @to_tile(found)
-  shape = @hierarchy.rule.shapes[found.piece.shape]
-  large = centerpiece else return Blank { tile, half: none }
-  if not shape.is_half() { return Blank { tile, half: none } }
-
-  // The half that has the tile's address runs from corner 0 to this one, and the other runs back.
-  seam_end = shape.corners.size - 1
-  half: List<Point>? = if addresses.is_under(tile.address, large.address) {
-    tile.corners[seam_end..] + tile.corners[..1]
-  } else if polygon.is_on_outline(large.corners, @hierarchy.seam_middle(found.piece)) {
-    tile.corners[..seam_end + 1]
-  } else {
-    none
-  }
-
-  Blank { tile, half }
+  tiles
 }
 
 fn cut_to_fit(blank: Blank, laying: Laying, edit cutter: Cutter) -> LaidTile {
@@ -151,13 +122,7 @@ fn cut_to_fit(blank: Blank, laying: Laying, edit cutter: Cutter) -> LaidTile {
 
   tile = blank.tile
   corners = laying.in_room(tile.corners)
-  Kept { pieces, area, share } = if blank.half is some(half) {
-    kept = cutter.cut(laying.in_room(half))
-    Kept { ..kept, share: kept.share.scaled(1, 2) }
-  } else {
-    cutter.cut(corners)
-  }
-
+  Kept { pieces, area, share } = cutter.cut(blank.portion.of(corners), tile: corners)
   LaidTile {
     address: tile.address,
     shape: tile.shape,
@@ -168,6 +133,24 @@ fn cut_to_fit(blank: Blank, laying: Laying, edit cutter: Cutter) -> LaidTile {
     share,
     pieces,
   }
+}
+
+// Returns the positions of each two tiles whose pieces share a stretch of edge. `tiles` are the
+// blanks after cutting.
+fn neighbor_pairs(
+  take blanks: List<Blank>,
+  tiles: [LaidTile],
+  room: Room,
+  laying: Laying,
+) -> List<(Size, Size)> {
+  var outlines = List<List<Point>>()
+  for blank in take blanks { outlines.push(blank.portion.of(take blank.tile.corners)) }
+  edges.overlapping(outlines)
+    .filter(((a, b)) => {
+      (tiles[a.polygon].is_whole and tiles[b.polygon].is_whole)
+        or meet_in_room(room, laying, outlines, a, b)
+    })
+    .map(((a, b)) => (a.polygon, b.polygon))
 }
 
 // Whether two edges that overlap in the pattern still do so after cutting. They do where there's

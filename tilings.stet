@@ -5,7 +5,7 @@
 
 pub module
 
-part floors, order_list
+part centerpieces, floors, order_list
 
 import ./exact/point
 import ./geometry/edges { Edge }
@@ -19,7 +19,7 @@ import ./rooms/laying as layings
 import ./rooms/room as rooms
 import ./rules/built_in
 import ./rules/refusal
-import ./rules/rule { Rule }
+import ./rules/rule { Portion, Rule }
 
 pub type Positive = point.Positive
 

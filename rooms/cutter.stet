@@ -28,8 +28,9 @@ type Stretch { start: Point, end: Point, line: read Segment, is_wall: Bool }
 
 pub fn Cutter.new(room: Room) -> Cutter { Cutter { room, reciprocals: Map() } }
 
-// Cuts the tile with these corners, which may go round either way.
-pub fn Cutter.cut(edit self, corners: [Point]) -> Kept {
+// Cuts the polygon with these corners, which is all or part of `tile`. Either may go round either
+// way. The share is of the whole tile.
+pub fn Cutter.cut(edit self, corners: [Point], tile: [Point]) -> Kept {
   room = @room
   edges = room.edges_of(corners)
   walls = room.walls.near(edges)
@@ -40,9 +41,9 @@ pub fn Cutter.cut(edit self, corners: [Point]) -> Kept {
     }
   }
 
-  tile: List<read Segment> = edges.map(edge => edge)
+  outline: List<read Segment> = edges.map(edge => edge)
   for wall in walls {
-    for (start, end) in @ends_where(wall, tile, span => span.is_inside()) {
+    for (start, end) in @ends_where(wall, outline, span => span.is_inside()) {
       stretches.push(Stretch { start, end, line: wall, is_wall: true })
     }
   }
@@ -61,7 +62,7 @@ pub fn Cutter.cut(edit self, corners: [Point]) -> Kept {
   }
 
   area = sum_of(areas)
-  Kept { pieces: pieces_of(outlines, holes), area, share: @divide(area, polygon.area(corners)) }
+  Kept { pieces: pieces_of(outlines, holes), area, share: @divide(area, polygon.area(tile)) }
 }
 
 // Returns the ends of each of the line's spans that's wanted.

@@ -5,7 +5,7 @@ import ./pieces { have_outlines }
 fn cut(tile: [Point], walls: [Point], holes: [List<Point>] = []) -> Kept {
   room = Room.new(walls, holes)
   var cutter = Cutter.new(room)
-  cutter.cut(tile)
+  cutter.cut(tile, tile)
 }
 
 test "a tile that fits keeps everything but its straight corners, even along a wall" {

@@ -6,14 +6,28 @@ part of rule
 // Two pieces that share an edge: a shape that lies where it was drawn, and `other`.
 data Meeting { shape: Size, other: Piece }
 
+// All of a tile, or one of the two halves that it's made of.
+pub type Portion = whole | unmirrored_half | mirrored_half
+
 pub fn Shape.is_half(self) -> Bool { @half_of is not none }
 
 pub fn Shape.tile_name(self) -> Text { @half_of else @name }
 
-// Returns the corners of the tile that this shape makes. A half's own corners come first.
+// Returns the corners of the tile that this shape makes. A half's own corners come first, from one
+// end of its seam to the other, and then its mirror image's lead back.
 fn Shape.tile_corners(self) -> List<Point> {
   if not @is_half() { return @corners }
   @corners + @seam_reflection().place_all(@corners[1..@corners.size - 1]).reversed()
+}
+
+// Returns the corners of this portion of a tile, whose own are in the order of `tile_corners`.
+pub fn Portion.of(self, take corners: List<Point>) -> List<Point> {
+  seam_end = corners.size / 2  // The seam starts at corner 0, and the halves have as many each.
+  match self {
+    :whole => corners
+    :unmirrored_half => corners[..seam_end + 1]
+    :mirrored_half => corners[seam_end..] + corners[..1]
+  }
 }
 
 fn Shape.seam_reflection(self) -> Placement {
