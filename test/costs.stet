@@ -1,46 +1,32 @@
-// Checks that no call costs far more than its input and its answer warrant. The limits are on CPU
-// time, and are five or more times what the work takes, so a busy machine doesn't trip them.
+// Checks that no call costs far more than its input and its answer warrant.
 
 import math { tau }
 import random
-import tasks
 import tilings { Child, Point, Shape, Tiling, Window }
 
 import ../demo/pinwheel
 import ../rules/built_in
+import ./limits { passes }
+import ./outlines { float_point, outline }
 
-// Runs the work, and says whether it gave the right answer within the limits.
-fn passes(label: Str, cpu: Duration, work: fn() -> Bool) -> Bool {
-  limits = tasks.Limits { cpu: :total(cpu), memory: 200 << 20 }
-  is_right = tasks.isolated(limits: limits, () => work()) catch tasks.StopReport(report) {
-    Log.line("{label}: {report}")
-    return false
-  }
-
-  if not is_right { Log.line("{label}: the answer is wrong") }
-  is_right
-}
+const memory = 200 << 20
 
 fn self_similar(corners: [Point], children: [List<Point>]) -> List<Shape> {
   name = "tile"
   [Shape { name, corners, children: children.map(child => Child { shape: name, corners: child }) }]
 }
 
-fn outline(corners: [(Int, Int)], over: Int) -> List<Point> {
-  corners.map(((x, y)) => Point.at(x, y, over))
-}
-
 // A plank that's n times as long as it's wide, cut across into n * n planks.
 fn planks(n: Int) -> List<Shape> {
   children = List.filled_by(n * n, i => outline([(i + 1, 0), (i + 1, n), (i, n), (i, 0)], n))
-  self_similar(outline([(0, 0), (n, 0), (n, 1), (0, 1)], 1), children)
+  self_similar(outline([(0, 0), (n, 0), (n, 1), (0, 1)]), children)
 }
 
 // A square, cut into n * n squares.
 fn squares(n: Int) -> List<Shape> {
   unit = [(0, 0), (1, 0), (1, 1), (0, 1)]
   children = List.filled_by(n * n, i => outline(unit.map(((x, y)) => (x + i % n, y + i / n)), n))
-  self_similar(outline(unit, 1), children)
+  self_similar(outline(unit), children)
 }
 
 // The same rule, with its children in another order.
@@ -68,7 +54,7 @@ fn large_rules_pass() -> List<Bool> {
     ("shuffled squares", shuffled(squares(130))),
   ] {
     count = rule[0].children.size
-    results.push(passes("{count} {name}", 1s + 300us * count, () => is_accepted(rule)))
+    results.push(passes("{count} {name}", 1s + 300us * count, memory, () => is_accepted(rule)))
   }
 
   results
@@ -76,14 +62,14 @@ fn large_rules_pass() -> List<Bool> {
 
 // An area is quick to add up even if each child, or each of a child's corners, has a denominator of
 // its own. Neither of these rules has the right area.
-fn long_areas_pass() -> List<Bool> {
+fn areas_of_children_pass() -> List<Bool> {
   unit = [(0, 0), (1, 0), (1, 1), (0, 1)]
   many_children = List.filled_by(5000, i => outline(unit, 10_000 + i))
   many_corners = List.filled_by(5000, i => Point.at(i, 0).plus(Point.at(0, 1, over: 10_000 + i)))
   [("children", many_children), ("corners", List.filled(1, many_corners))].map(
     ((name, children)) => {
-      passes("5000 {name} with different denominators", 1s, () => {
-        not is_accepted(self_similar(outline(unit, 1), children))
+      passes("5000 {name} with different denominators", 1s, memory, () => {
+        not is_accepted(self_similar(outline(unit), children))
       })
     }
   )
@@ -118,7 +104,7 @@ fn turned_rules_pass() -> List<Bool> {
     ("kite and dart", built_in.kite_and_dart()),
   ] {
     for (parts, whole) in [(7, 360), (123, 3600), (1234, 36_000), (1, 4096)] {
-      results.push(passes("{name} at {parts}/{whole} of a turn", 4s + 100us * whole, () => {
+      results.push(passes("{name} at {parts}/{whole} of a turn", 4s + 100us * whole, memory, () => {
         turns_with_its_rule(rule, Point.turn(parts, whole))
       }))
     }
@@ -149,12 +135,12 @@ fn extreme_windows_pass() -> List<Bool> {
       (300, 1.0e300, 1.0e300),
       (308, 5.0e-324, -F64.max_value()),
     ] {
-      results.push(passes("{name} at 10^{digits}", 2s + 50ms * digits, () => {
+      results.push(passes("{name} at 10^{digits}", 2s + 50ms * digits, memory, () => {
         has_tiles(tiling, x, y, x, y)
       }))
     }
 
-    results.push(passes("{name} from 10^-300", 4s, () => {
+    results.push(passes("{name} from 10^-300", 4s, memory, () => {
       has_tiles(tiling, 1.0e-300, -1.0e-300, 100, 100)
     }))
   }
@@ -189,10 +175,10 @@ fn long_points_pass() -> List<Bool> {
     (short, x) = many_steps(headings)
     for digits in [20, 400, 4000, 20_000] {
       for scale in [1.0e-30, 1.0, 1.0e30] {
-        factor = (Point.from_floats(scale, 0) else panic("it's finite")).times(long_one(digits))
+        factor = float_point(scale, 0).times(long_one(digits))
         (point, level) = (short.times(factor), short.plus(short.mirrored()).times(factor))
         label = "{headings} headings of {digits} digits, times {scale}"
-        results.push(passes(label, 100ms + 50us * headings * (1 + digits / 2000), () => {
+        results.push(passes(label, 100ms + 50us * headings * (1 + digits / 2000), memory, () => {
           5.all_below(_ => (point.x() / (x * scale) - 1.0).abs() < 1.0e-9 and level.y() == 0.0)
         }))
       }
@@ -204,7 +190,7 @@ fn long_points_pass() -> List<Bool> {
 
 fn main() -> u8 {
   results = large_rules_pass()
-    + long_areas_pass()
+    + areas_of_children_pass()
     + turned_rules_pass()
     + extreme_windows_pass()
     + long_points_pass()

@@ -1,13 +1,13 @@
-// Checks that a floor's cost follows the tiles in its room. The limits are on CPU time, and are
-// five or more times what the work takes, so a busy machine doesn't trip them.
+// Checks that a floor's cost follows the tiles in its room.
 
 import math { pi }
-import tasks
 import tilings { Address, Floor, Laying, OrderLine, Point, Room, Tiling }
 
 import ../exact/point { sum_of }
 import ../geometry/neighbors { lists_from_pairs }
 import ../geometry/polygon
+import ./limits { passes, result_within, verdict }
+import ./outlines { box, float_point, outline }
 
 data Job { label: Text, cpu: Duration, tiling: Tiling, plan: Plan, laying: Laying }
 
@@ -15,31 +15,16 @@ data Plan { outline: List<Point>, holes: List<List<Point>> = [] }
 
 // Whether the room is made and laid within the limits, and its floor is as it should be.
 fn Job.passes(self, is_right: fn(Floor) -> Bool) -> Bool {
-  limits = tasks.Limits { cpu: :total(@cpu), memory: 400 << 20 }
-  has_passed = tasks.isolated(limits: limits, () => {
+  passes(@label, @cpu, memory: 400 << 20, () => {
     room = Room.new(@plan.outline, @plan.holes) catch _ { return false }
     floor = @tiling.lay(room, @laying) catch _ { return false }
     covers(floor, @plan) and is_right(floor)
-  }) catch tasks.StopReport(report) {
-    Log.line("{@label}: {report}")
-    return false
-  }
-
-  if not has_passed { Log.line("{@label}: the answer is wrong") }
-  has_passed
+  })
 }
 
 fn covers(floor: Floor, plan: Plan) -> Bool {
   parts = floor.tiles.map(tile => tile.area) + plan.holes.map(hole => polygon.area(hole))
   sum_of(parts) == polygon.area(plan.outline)
-}
-
-fn outline(corners: [(Int, Int)], over: Int = 1) -> List<Point> {
-  corners.map(((x, y)) => Point.at(x, y, over))
-}
-
-fn box(left: Int, bottom: Int, right: Int, top: Int, over: Int = 1) -> List<Point> {
-  outline([(left, bottom), (right, bottom), (right, top), (left, top)], over)
 }
 
 fn chairs(label: Str, cpu: Duration, plan: Plan, laying: Laying = Laying.new()) -> Job {
@@ -104,45 +89,39 @@ fn fine_angles_pass() -> List<Bool> {
   results
 }
 
-fn float_point(x: F64, y: F64) -> Point { Point.from_floats(x, y) else panic("both are finite") }
+// Converts millimeters to meters, rounded to floats.
+fn in_meters(point: Point) -> Point { float_point(point.x() / 1000.0, point.y() / 1000.0) }
 
-// Lays a kitchen whose walls are a little out of square. Its lengths are floats, in units of this
-// many millimeters.
-fn slanted_kitchen(unit: F64, turn: Point) -> Floor {
-  [walls, column, [size, origin]] = [
-    outline([(0, 0), (4200, 37), (4170, 1800), (2400, 1823), (2431, 3100), (-20, 3089)]),
-    box(1000, 1000, 1300, 1300),
-    outline([(150, 0), (2000, 1500)]),
-  ].map(points => points.map(point => float_point(point.x() / unit, point.y() / unit)))
-    else panic("it has three lists")
-  tilings.kite_and_dart().lay(Room.new(walls, [column]), Laying.new(size, turn, origin))
+// Lays a kitchen whose walls are a little out of square, and whose lengths are floats.
+fn slanted_kitchen() -> Floor {
+  walls = outline([(0, 0), (4200, 37), (4170, 1800), (2400, 1823), (2431, 3100), (-20, 3089)])
+  column = box(1000, 1000, 1300, 1300)
+  room = Room.new(walls.map(in_meters), [column.map(in_meters)])
+  (size, origin) = (in_meters(Point.at(150, 0)), in_meters(Point.at(2000, 1500)))
+  tilings.kite_and_dart().lay(room, Laying.new(size, Point.turn(125, 3600), origin))
 }
 
-// Whether the floor's floats are read within the limit. The text has the sum of its shares, the
-// count of its pieces' corners, and the sum of their coordinates.
-fn floats_pass(label: Str, cpu: Duration, floor: Floor, expected: Str) -> Bool {
-  found = tasks.isolated(limits: tasks.Limits { cpu: :total(cpu) }, () => {
-    pieces = floor.tiles.flat_map(tile => tile.pieces)
-    corners = pieces.flat_map(piece => piece.holes.join([]) + piece.outline)
-    shares = floor.tiles.map(tile => tile.share.x()).sum()
-    coordinates = corners.map(corner => corner.x() + corner.y()).sum()
-    "{shares.to_fixed(6)} {corners.size} {coordinates.to_fixed(6)}"
-  }) catch tasks.StopReport(report) {
-    Log.line("{label}: {report}")
-    return false
-  }
-
-  if found != expected { Log.line("{label}: the answer is {found}") }
-  found == expected
+// Reads all of a floor's floats. The text has the sum of its shares, the count of its pieces'
+// corners, and the sum of their coordinates.
+fn float_totals(floor: Floor) -> Text {
+  pieces = floor.tiles.flat_map(tile => tile.pieces)
+  corners = pieces.flat_map(piece => piece.holes.join([]) + piece.outline)
+  shares = floor.tiles.map(tile => tile.share.x()).sum()
+  coordinates = corners.map(corner => corner.x() + corner.y()).sum()
+  "{shares.to_fixed(6)} {corners.size} {coordinates.to_fixed(6)}"
 }
 
 // Laying this takes longer than reading it is allowed to.
 fn slanted_kitchen_passes() -> Bool {
-  floor = slanted_kitchen(1000, Point.turn(125, 3600))
-  floor.order_list() == [
-    OrderLine { shape: "dart", whole: 110, cut: 49 },
-    OrderLine { shape: "kite", whole: 181, cut: 80 },
-  ] and floats_pass("slanted kitchen's floats", 2500ms, floor, "355.602877 1692 5417.863419")
+  floor = slanted_kitchen()
+  totals =
+    result_within("slanted kitchen's floats", 2500ms, () => float_totals(floor)) else return false
+  is_right = totals == "355.602877 1692 5417.863419"
+    and floor.order_list() == [
+      OrderLine { shape: "dart", whole: 110, cut: 49 },
+      OrderLine { shape: "kite", whole: 181, cut: 80 },
+    ]
+  verdict("slanted kitchen, with the totals {totals}", is_right)
 }
 
 // Returns corners that are exactly on a circle, so their fractions have many denominators.
@@ -154,23 +133,17 @@ fn circle(radius: Int, corners: Int) -> List<Point> {
   })
 }
 
-// Returns the room, if it's made within the limit.
-fn Plan.room_within(self, label: Str, cpu: Duration) -> Room? {
-  tasks.isolated(limits: tasks.Limits { cpu: :total(cpu) }, () => {
-    Room.new(@outline, @holes) catch reason { panic("{label}: {reason}") }
-  }) catch tasks.StopReport(report) {
-    Log.line("{label}: {report}")
-    return none
-  }
+fn Plan.room(self) -> Room {
+  Room.new(@outline, @holes) catch reason { panic("{reason}") }
 }
 
 fn round_room_passes() -> Bool {
-  room = Plan { outline: circle(2000, 14_400) }.room_within("round room", 1s) else return false
+  plan = Plan { outline: circle(2000, 14_400) }
+  room = result_within("round room", 1s, () => plan.room()) else return false
   floor = tilings.chair().lay(room, Laying.new(Point.at(150, 0)))
   is_right = floor.order_list() == [OrderLine { shape: "chair", whole: 153, cut: 65 }]
     and floor.tiles.map(tile => tile.area.x()).sum().to_fixed(2) == "12566370.18"
-  if not is_right { Log.line("round room: the answer is wrong") }
-  is_right
+  verdict("round room", is_right)
 }
 
 // Returns a wall that zigzags along the x axis from the origin. No two of its corners have the
@@ -197,8 +170,8 @@ fn long_outlines_pass() -> List<Bool> {
       Plan { outline: corners.reversed() },
       Plan { outline: around, holes: [corners] },
     ] {
-      room = plan.room_within("{count} corners over {over}, turned by {turn}", 150us * count)
-      results.push(room is not none)
+      label = "{count} corners over {over}, turned by {turn}"
+      results.push(result_within(label, 150us * count, () => plan.room()) is not none)
     }
   }
 
@@ -271,7 +244,7 @@ fn scanned_halls_pass() -> List<Bool> {
 
 // In each of these, one tile's exact area is a sum of thousands of different fractions. They come
 // from a wall that crosses its edge, from holes along that edge, or from corners inside it.
-fn long_areas_pass() -> List<Bool> {
+fn areas_of_tiles_pass() -> List<Bool> {
   pipes = List.filled_by(1200, i => List.filled_by(3, corner => {
     angle = F64(i * i) + 2.0 * F64(corner)
     float_point(4.0 * F64(i) + 2.0 + angle.cos(), angle.sin())
@@ -308,12 +281,7 @@ fn long_areas_pass() -> List<Bool> {
 fn many_neighbors_pass() -> Bool {
   count = 500_000
   pairs: List<(Size, Size)> = List.filled_by(count, i => (i, count))
-  tasks.isolated(limits: tasks.Limits { cpu: :total(2s) }, () => {
-    lists_from_pairs(count + 1, pairs)[count].size == count
-  }) catch tasks.StopReport(report) {
-    Log.line("many neighbors: {report}")
-    false
-  }
+  passes("many neighbors", 2s, () => lists_from_pairs(count + 1, pairs)[count].size == count)
 }
 
 fn main() -> u8 {
@@ -323,7 +291,7 @@ fn main() -> u8 {
     + long_outlines_pass()
     + centerpieces_pass()
     + scanned_halls_pass()
-    + long_areas_pass()
+    + areas_of_tiles_pass()
     + [slanted_kitchen_passes(), round_room_passes(), many_neighbors_pass()]
   if results.has(false) { 1 } else { 0 }
 }
