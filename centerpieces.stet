@@ -26,7 +26,7 @@ fn Tiling.centerpiece_in(self, room: Room, laying: Laying) -> Tile? fails Center
 // search, which leaves out those that are wholly covered.
 fn Tiling.uncovered_portion(self, found: Found, centerpiece: Tile?) -> Portion {
   large = centerpiece else return :whole
-  if not @hierarchy.rule.shapes[found.piece.shape].is_half() { return :whole }
+  if not @hierarchy.rule.shapes[found.cell.shape].is_half() { return :whole }
 
   // A tile has the address of its unmirrored half, so that address says if that half is covered.
   if addresses.is_under(found.address, large.address) { return :mirrored_half }
@@ -35,6 +35,6 @@ fn Tiling.uncovered_portion(self, found: Found, centerpiece: Tile?) -> Portion {
   // descendants put together, so one of them touches each point of its outline. Only the tile's two
   // halves touch the middle of its seam, and the unmirrored one isn't a descendant. So if that
   // point is on the outline, the mirrored half is one.
-  middle = @hierarchy.seam_middle(found.piece)
+  middle = @hierarchy.seam_middle(found.cell)
   if polygon.is_on_outline(large.corners, middle) { :unmirrored_half } else { :whole }
 }

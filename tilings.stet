@@ -120,7 +120,7 @@ pub fn Tiling.neighbors_of(self, address: Address) -> List<Tile>? {
 }
 
 fn Tiling.to_tile(self, found: Found) -> Tile {
-  rule.Piece { shape, placement } = found.piece
+  rule.Cell { shape, placement } = found.cell
   (drawn, is_tile) = (@hierarchy.rule.shapes[shape], found.address.level == 0)
   outline = if is_tile { @hierarchy.rule.tile_outlines[shape] } else { drawn.corners }
   Tile {

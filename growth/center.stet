@@ -1,24 +1,24 @@
 // Fixes one tiling of the whole plane for a rule.
 //
-// One tile lies just where its shape was drawn. It and its ancestors are the central pieces. They
-// repeat a cycle of parents, chosen so that a central piece lies strictly inside the one that's a
+// One tile lies just where its shape was drawn. It and its ancestors are the central cells. They
+// repeat a cycle of parents, chosen so that a central cell lies strictly inside the one that's a
 // cycle above it. So they spread in every direction, and any window is inside one of them.
 //
 // Every address depends on the cycle, so choosing another would spoil the ones that users saved.
 
 import ../geometry/placement { Placement }
 import ../geometry/polygon
-import ../rules/rule { Piece, Rule }
+import ../rules/rule { Cell, Rule }
 import ./address { Address }
 
-// Says that a piece is child number `child` of the shape `parent`.
+// Says that a cell is child number `child` of the shape `parent`.
 data Link { parent: Size, child: Size }
 
 // The cycle starts with the central tile's own link, and goes up from there.
 pub type Center { cycle: List<Link> } where cycle.size > 0
 
-// A piece, and the links that lead down to it.
-data Descendant { piece: Piece, links: List<Link> }
+// A cell, and the links that lead down to it.
+data Descendant { cell: Cell, links: List<Link> }
 
 // Steps from each shape to an inner descendant, until it comes to a shape for the second time.
 pub fn Center.new(rule: Rule) -> Center {
@@ -28,7 +28,7 @@ pub fn Center.new(rule: Rule) -> Center {
     reached_at[shape] = links.size
     inner = inner_descendant(rule, shape)
     links.extend(inner.links)
-    shape = inner.piece.shape
+    shape = inner.cell.shape
   }
 }
 
@@ -37,11 +37,11 @@ pub fn Center.new(rule: Rule) -> Center {
 // generation is cut before all of it has been tried.
 fn inner_descendant(rule: Rule, shape: Size) -> Descendant {
   var queue = Deque<Descendant>()
-  var next = Descendant { piece: Piece { shape, placement: Placement.in_place() }, links: [] }
+  var next = Descendant { cell: Cell { shape, placement: Placement.in_place() }, links: [] }
   loop {
-    for child, piece in rule.children(next.piece) {
-      found = Descendant { piece, links: next.links + [Link { parent: next.piece.shape, child }] }
-      if not polygon.outlines_meet(rule.shapes[shape].corners, rule.corners(piece)) { return found }
+    for child, cell in rule.children(next.cell) {
+      found = Descendant { cell, links: next.links + [Link { parent: next.cell.shape, child }] }
+      if not polygon.outlines_meet(rule.shapes[shape].corners, rule.corners(cell)) { return found }
       queue.push_back(found)
     }
 
@@ -49,23 +49,23 @@ fn inner_descendant(rule: Rule, shape: Size) -> Descendant {
   }
 }
 
-pub fn Center.tile(self, rule: Rule) -> Piece {
+pub fn Center.tile(self, rule: Rule) -> Cell {
   link = @cycle[0]
-  Piece { shape: rule.cuts[link.parent][link.child].shape, placement: Placement.in_place() }
+  Cell { shape: rule.cuts[link.parent][link.child].shape, placement: Placement.in_place() }
 }
 
-// Returns the parent of `piece`, which is the central piece at `level`.
-pub fn Center.parent(self, rule: Rule, piece: Piece, level: Size) -> Piece {
+// Returns the parent of `cell`, which is the central cell at `level`.
+pub fn Center.parent(self, rule: Rule, cell: Cell, level: Size) -> Cell {
   link = @cycle[level % @cycle.size]
   outward = rule.cuts[link.parent][link.child].placement.inverse()
-  Piece { shape: link.parent, placement: piece.placement.after(outward) }
+  Cell { shape: link.parent, placement: cell.placement.after(outward) }
 }
 
-// Returns which child of its parent the central piece at `level` is.
+// Returns which child of its parent the central cell at `level` is.
 pub fn Center.child_number(self, level: Int) -> Size { @cycle[level.floor_mod(@cycle.size)].child }
 
-// Returns the address of the piece at `level` that `path` leads to from a central piece. It leaves
-// out the first steps, for as long as they only lead to a smaller central piece.
+// Returns the address of the cell at `level` that `path` leads to from a central cell. It leaves
+// out the first steps, for as long as they only lead to a smaller central cell.
 pub fn Center.address(self, level: Size, path: [Size]) -> Address {
   claim result.level == level and result.path == @shortened(level, path)
   claim @is_shortest(level, result.path)
@@ -84,7 +84,7 @@ pub spec fn Center.central_step(self, level: Int) -> Size {
   @cycle[level.floor_mod(@cycle.size)].child
 }
 
-// Whether the path's first step, if it has one, leaves the central pieces.
+// Whether the path's first step, if it has one, leaves the central cells.
 pub spec fn Center.is_shortest(self, level: Size, path: [Size]) -> Bool {
   path.size == 0 or path[0] != @cycle[(level + path.size - 1) % @cycle.size].child
 }
@@ -97,7 +97,7 @@ spec fn Center.shortened(self, level: Size, path: [Size]) -> [Size] {
   }
 }
 
-// A larger window starts from a larger central piece, and still gives a tile the same address.
+// A larger window starts from a larger central cell, and still gives a tile the same address.
 pub proof fn address_ignores_start(center: Center, level: Size, path: [Size], longer: [Size]) {
   require longer.size >= path.size and longer[longer.size - path.size..] == path
   require every i in 0..longer.size - path.size {
@@ -109,7 +109,7 @@ pub proof fn address_ignores_start(center: Center, level: Size, path: [Size], lo
   if longer.size > path.size { address_ignores_start(center, level, path, longer[1..]) }
 }
 
-// Two pieces that were reached from the same central piece never share an address.
+// Two cells that were reached from the same central cell never share an address.
 pub proof fn addresses_differ(center: Center, level: Size, first: [Size], second: [Size]) {
   require first.size == second.size and first != second
 

@@ -3,10 +3,10 @@
 
 part of hierarchy
 
-spec fn Hierarchy.are_pending(self, pieces: [Pending], levels: Int, region: Region) -> Bool {
-  every each in pieces {
+spec fn Hierarchy.are_pending(self, cells: [Pending], levels: Int, region: Region) -> Bool {
+  every each in cells {
     each.address.level < levels
-      and @is_at_address(Found { address: each.address, piece: each.piece })
+      and @is_at_address(Found { address: each.address, cell: each.cell })
       and if each.is_within { @is_inside(each.address, region) }
   }
 }
@@ -44,7 +44,7 @@ spec fn Hierarchy.is_held(self, times: Int, tile: Address, region: Region) -> Bo
   times <= 1 and if @is_reached(tile, region) { times == 1 }
 }
 
-// Counts the pieces that are this tile, or that it's still to be cut from.
+// Counts the cells that are this tile, or that it's still to be cut from.
 spec fn holders(tile: Address, found: [Found], pending: [Pending]) -> Int {
   found.count(each => each.address == tile) + pending.count(each => descends(tile, each.address))
 }
@@ -63,35 +63,35 @@ spec fn Hierarchy.are_recorded(self, tiles: [Found], seams: Set<Point>) -> Bool 
   are_distinct(tiles) and every tile in tiles {
     tile.address.level == 0
       and @named(tile.address) == tile
-      and if @seam_of(tile.piece) is some(middle) { seams.has(middle) }
+      and if @seam_of(tile.cell) is some(middle) { seams.has(middle) }
   }
 }
 
-// The pieces that have names have become tiles, and the other seams come from the rest.
+// The cells that have names have become tiles, and the other seams come from the rest.
 spec fn Hierarchy.are_sorted_out(
   self,
-  pieces: [Found],
+  cells: [Found],
   tiles: [Found],
   other_seams: [Point],
 ) -> Bool {
-  (every tile in tiles { pieces.has(tile) })
-    and (every each in pieces {
+  (every tile in tiles { cells.has(tile) })
+    and (every each in cells {
       if @named(each.address) is not none { tiles.has(each) }
     })
     and every middle in other_seams {
-      any half in pieces { @seam_of(half.piece) == middle }
+      any half in cells { @seam_of(half.cell) == middle }
     }
 }
 
-// A tile that descends from a piece does so through one of the children that the piece has.
+// A tile that descends from a cell does so through one of the children that the cell has.
 proof fn children_hold_tiles(hierarchy: Hierarchy, parent: Address, count: Int) {
   require parent.level > 0
-  require hierarchy.piece_at(parent) is some(piece)
-    and hierarchy.rule.children(piece) returns _
-    and hierarchy.rule.children(piece).size == count
+  require hierarchy.cell_at(parent) is some(cell)
+    and hierarchy.rule.children(cell) returns _
+    and hierarchy.rule.children(cell).size == count
 
   claim every tile: Address {
-    if tile.level == 0 and descends(tile, parent) and hierarchy.piece_at(tile) is not none {
+    if tile.level == 0 and descends(tile, parent) and hierarchy.cell_at(tile) is not none {
       hierarchy.step_toward(tile, parent.level) < count
     }
   } by {

@@ -3,8 +3,8 @@
 
 part of rule
 
-// Two pieces that share an edge: a shape that lies where it was drawn, and `other`.
-data Meeting { shape: Size, other: Piece }
+// Two cells that share an edge: a shape that lies where it was drawn, and `other`.
+data Meeting { shape: Size, other: Cell }
 
 // All of a tile, or one of the two halves that it's made of.
 pub type Portion = whole | unmirrored_half | mirrored_half
@@ -36,7 +36,7 @@ fn Shape.seam_reflection(self) -> Placement {
 
 // Checks that a half has its mirror image across its seam, everywhere in the plane.
 //
-// Any two pieces that share an edge are siblings, or else their parents share an edge. So this
+// Any two cells that share an edge are siblings, or else their parents share an edge. So this
 // starts from siblings, and cuts each pair that it finds. It ends because there are only so many
 // ways to match whole edges, which is why a rule with halves has to do that.
 fn check_halves(rule: Rule) fails Refusal {
@@ -54,10 +54,10 @@ fn check_halves(rule: Rule) fails Refusal {
   }
 }
 
-// Returns each meeting in a group of pieces, as it's seen from each side.
-fn checked_meetings(rule: Rule, group: [Piece]) -> List<Meeting> fails Refusal {
+// Returns each meeting in a group of cells, as it's seen from each side.
+fn checked_meetings(rule: Rule, group: [Cell]) -> List<Meeting> fails Refusal {
   var meetings = List<Meeting>()
-  for (a, b) in edges.overlapping(group.map(piece => rule.corners(piece))) {
+  for (a, b) in edges.overlapping(group.map(cell => rule.corners(cell))) {
     meetings.push(checked_meeting(rule, group[a.polygon], a.corner, group[b.polygon]))
     meetings.push(checked_meeting(rule, group[b.polygon], b.corner, group[a.polygon]))
   }
@@ -65,21 +65,21 @@ fn checked_meetings(rule: Rule, group: [Piece]) -> List<Meeting> fails Refusal {
   meetings
 }
 
-// `neighbor` lies along the edge of `piece` that starts at corner number `edge`.
-fn checked_meeting(rule: Rule, piece: Piece, edge: Size, neighbor: Piece) -> Meeting fails Refusal {
-  shape = rule.shapes[piece.shape]
-  placement = piece.placement.inverse().after(neighbor.placement)
-  other = Piece { shape: neighbor.shape, placement }
+// `neighbor` lies along the edge of `cell` that starts at corner number `edge`.
+fn checked_meeting(rule: Rule, cell: Cell, edge: Size, neighbor: Cell) -> Meeting fails Refusal {
+  shape = rule.shapes[cell.shape]
+  placement = cell.placement.inverse().after(neighbor.placement)
+  other = Cell { shape: neighbor.shape, placement }
   if not has_edge(rule.corners(other), shape.corners[edge], polygon.edge_end(shape.corners, edge)) {
     fail :not_edge_to_edge(shape.name)
   }
 
   is_seam = shape.is_half() and edge == shape.corners.size - 1
-  if is_seam and other != Piece { shape: piece.shape, placement: shape.seam_reflection() } {
+  if is_seam and other != Cell { shape: cell.shape, placement: shape.seam_reflection() } {
     fail :unpaired_half(shape.name)
   }
 
-  Meeting { shape: piece.shape, other }
+  Meeting { shape: cell.shape, other }
 }
 
 fn has_edge(corners: [Point], a: Point, b: Point) -> Bool {

@@ -18,38 +18,39 @@ pub data Shape { name: Text, corners: List<Point>, children: List<Child>, half_o
 // copy of that shape's first corner, and so on, which says how it's turned or mirrored.
 pub data Child { shape: Text, corners: List<Point> }
 
-// A copy of one of a rule's shapes, of any size.
-pub data Piece { shape: Size, placement: Placement }
+// A copy of one of a rule's shapes, of any size, at some place in the pattern. A tile is one cell,
+// or two if it's made of halves, and each of its ancestors is a larger one.
+pub data Cell { shape: Size, placement: Placement }
 
 // Shapes that have passed the checks. `cuts` has the children of each one, and `tile_outlines` the
 // corners of the tile that it makes.
 pub type Rule {
   pub readonly shapes: List<Shape>,
-  pub readonly cuts: List<List<Piece>>,
+  pub readonly cuts: List<List<Cell>>,
   pub readonly tile_outlines: List<List<Point>>,
 }
   claim every shape in @shapes { area_of_children(shape) == polygon.area(shape.corners) }
   claim every shape in @shapes { polygon.is_simple(shape.corners) }
   claim every shape in @shapes { is_filled(shape) }
   claim @cuts.size == @shapes.size
-    and every i, pieces in @cuts { are_cut_from(pieces, @shapes[i], @shapes) }
+    and every i, cells in @cuts { are_cut_from(cells, @shapes[i], @shapes) }
   claim are_shrunk_alike(@cuts)
 
-// Each piece is the shape that its child names, and lies just where that child was drawn.
-spec fn are_cut_from(pieces: [Piece], parent: Shape, shapes: [Shape]) -> Bool {
-  pieces.size == parent.children.size and every i, piece in pieces {
-    piece.shape < shapes.size
-      and shapes[piece.shape].name == parent.children[i].shape
-      and piece.placement.place_all(shapes[piece.shape].corners) == parent.children[i].corners
+// Each cell is the shape that its child names, and lies just where that child was drawn.
+spec fn are_cut_from(cells: [Cell], parent: Shape, shapes: [Shape]) -> Bool {
+  cells.size == parent.children.size and every i, cell in cells {
+    cell.shape < shapes.size
+      and shapes[cell.shape].name == parent.children[i].shape
+      and cell.placement.place_all(shapes[cell.shape].corners) == parent.children[i].corners
   }
 }
 
 // Every child of every shape has the first one's scale, which is less than 1.
-spec fn are_shrunk_alike(cuts: [List<Piece>]) -> Bool {
+spec fn are_shrunk_alike(cuts: [List<Cell>]) -> Bool {
   if cuts.size == 0 or cuts[0].size == 0 { return false }
   scale = cuts[0][0].placement.area_scale()
-  scale.minus(Point.at(1, 0)).x_sign() < 0 and every pieces in cuts {
-    every piece in pieces { piece.placement.area_scale() == scale }
+  scale.minus(Point.at(1, 0)).x_sign() < 0 and every cells in cuts {
+    every cell in cells { cell.placement.area_scale() == scale }
   }
 }
 
@@ -91,12 +92,12 @@ pub fn Rule.new(shapes: [Shape]) -> Rule fails Refusal {
   rule
 }
 
-pub fn Rule.corners(self, piece: Piece) -> List<Point> {
-  piece.placement.place_all(@shapes[piece.shape].corners)
+pub fn Rule.corners(self, cell: Cell) -> List<Point> {
+  cell.placement.place_all(@shapes[cell.shape].corners)
 }
 
-pub fn Rule.children(self, parent: Piece) -> List<Piece> {
-  @cuts[parent.shape].map(child => Piece {
+pub fn Rule.children(self, parent: Cell) -> List<Cell> {
+  @cuts[parent.shape].map(child => Cell {
     shape: child.shape,
     placement: parent.placement.after(child.placement),
   })
@@ -114,28 +115,28 @@ fn area_of_children(shape: Shape) -> Point {
 }
 
 // Works out which shape each child is a copy of, and how it's placed.
-fn cut(parent: Shape, shapes: [Shape], indexes: Map<Text, Size>) -> List<Piece> fails Refusal {
+fn cut(parent: Shape, shapes: [Shape], indexes: Map<Text, Size>) -> List<Cell> fails Refusal {
   proved require every name, at in indexes { at < shapes.size and shapes[at].name == name }
   claim if succeeds { are_cut_from(result, parent, shapes) }
 
-  var pieces = List<Piece>()
+  var cells = List<Cell>()
   for index, child in parent.children {
     shape = indexes.get(child.shape) else fail :unknown_shape(parent.name, index)
     placement = Placement.matching(shapes[shape].corners, child.corners)
       else fail :not_a_copy(parent.name, index)
-    pieces.push(Piece { shape, placement })
+    cells.push(Cell { shape, placement })
   }
 
-  pieces
+  cells
 }
 
 // If children shrank at different rates, tiles would get ever larger or smaller across the plane.
-fn check_scales(shapes: [Shape], cuts: [List<Piece>]) fails Refusal {
+fn check_scales(shapes: [Shape], cuts: [List<Cell>]) fails Refusal {
   claim succeeds == are_shrunk_alike(cuts)
 
   scale = cuts[0][0].placement.area_scale()  // A shape has area, so by now it has a child.
-  for shape, pieces in cuts {
-    if pieces.find_where(piece => piece.placement.area_scale() != scale) is some(index) {
+  for shape, cells in cuts {
+    if cells.find_where(cell => cell.placement.area_scale() != scale) is some(index) {
       fail :mixed_scales(shapes[shape].name, index)
     }
   }

@@ -20,7 +20,7 @@ fn square(children: [(Int, Int, Int)]) -> Shape {
 
 test "a rule's children are cut again in the same way" {
   rule = Rule.new([quarters()])
-  last = rule.children(Piece { shape: 0, placement: Placement.in_place() })[3]
+  last = rule.children(Cell { shape: 0, placement: Placement.in_place() })[3]
   expect rule.corners(last) == box(6, 6, 12, 12)
   expect rule.corners(rule.children(last)[1]) == box(9, 6, 12, 9)
 }

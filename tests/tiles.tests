@@ -29,7 +29,7 @@ test "an ancestor is the rule's shape that has the tile for a child" (system: Sy
   (tiling, shapes) = (system.tiling(), system.shapes())
   var child = tiling.patch(view.window()).tiles[0]
 
-  // The last two steps go beyond the end of the path, among the central pieces.
+  // The last two steps go beyond the end of the path, among the central cells.
   for _ in 0..child.address.path.size + 2 {
     parent = tiling.tile(child.address.parent()) else panic("the chain never ends")
     (shape, child_shape) = (shape_of(parent, shapes), shape_of(child, shapes))
