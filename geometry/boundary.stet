@@ -2,7 +2,7 @@
 // all of their edges.
 
 import ../exact/point { Point }
-import ./segment { Bounds, Segment, edges_of }
+import ./segment { Bounds, Segment, marked_edges }
 import ./spans { Span }
 
 pub type Boundary { anchor: Point, root: Node }
@@ -18,7 +18,7 @@ data Chord { outline: Size, segment: Segment }
 pub fn Boundary.new(outlines: [List<Point>]) -> Boundary {
   anchor = outlines[0][0]
   loops = List.filled_by(outlines.size, i => {
-    Node { ..run_of(edges_of(outlines[i], anchor), i), chord: none }
+    Node { ..run_of(marked_edges(outlines[i], anchor), i), chord: none }
   })
 
   Boundary { anchor, root: group_of(loops) }
@@ -54,8 +54,9 @@ fn pair(take first: Node, take second: Node, take chord: Chord?) -> Node {
   Node { bounds: first.bounds.joined(second.bounds), chord, halves: [first, second] }
 }
 
-// Returns a polygon's edges, in a form that can be compared with this boundary's.
-pub fn Boundary.edges_of(self, corners: [Point]) -> List<Segment> { edges_of(corners, @anchor) }
+// Returns a polygon's edges in the order of its corners, in a form that can be compared with this
+// boundary's.
+pub fn Boundary.edges_of(self, corners: [Point]) -> List<Segment> { marked_edges(corners, @anchor) }
 
 // Returns a boundary that's the same as this one near the edges, and much plainer elsewhere.
 //

@@ -9,7 +9,7 @@ import ./polygon
 pub data Edge { polygon: Size, corner: Size }
 
 // An edge whose line has been turned to be level, so that `left` and `right` differ only in x.
-data Span { edge: Edge, left: Point, right: Point }
+data LevelEdge { edge: Edge, left: Point, right: Point }
 
 // Returns each pair of edges that have more than a point in common, once. The polygons' insides
 // mustn't overlap.
@@ -34,7 +34,7 @@ pub fn overlapping(polygons: [List<Point>]) -> List<(Edge, Edge)> {
 // Edges, grouped by the line that they lie on. Multiplying by a "leveler" makes a line level, and
 // parallel lines all use the same one. So a line is known by its leveler and its height after that.
 type Lines {
-  spans: Map<(Point, Point), List<Span>> = Map(),
+  by_line: Map<(Point, Point), List<LevelEdge>> = Map(),
   leveler_by_slope: Map<Point, Point> = Map(),
   leveler_by_vector: Map<Point, Point> = Map(),  // This saves the division that a slope takes.
 }
@@ -43,23 +43,23 @@ fn Lines.add(edit self, edge: Edge, start: Point, end: Point) {
   leveler = @leveler(end.minus(start))
   (from, to) = (start.times(leveler), end.times(leveler))
   line = (leveler, from.minus(from.mirrored()))
-  span = if is_left_of(from, to) {
-    Span { edge, left: from, right: to }
+  leveled = if is_left_of(from, to) {
+    LevelEdge { edge, left: from, right: to }
   } else {
-    Span { edge, left: to, right: from }
+    LevelEdge { edge, left: to, right: from }
   }
 
-  @spans.get_or_insert(line, []).push(span)
+  @by_line.get_or_insert(line, []).push(leveled)
 }
 
 fn Lines.overlapping(edit self) -> List<(Edge, Edge)> {
   var pairs = List<(Edge, Edge)>()
-  for _, edit spans in @spans {
-    spans.sort_with((a, b) => is_left_of(a.left, b.left))
-    for i, span in spans {
-      for later in spans[i + 1..] {
-        if not is_left_of(later.left, span.right) { break }
-        pairs.push((span.edge, later.edge))
+  for _, edit on_line in @by_line {
+    on_line.sort_with((a, b) => is_left_of(a.left, b.left))
+    for i, leveled in on_line {
+      for later in on_line[i + 1..] {
+        if not is_left_of(later.left, leveled.right) { break }
+        pairs.push((leveled.edge, later.edge))
       }
     }
   }

@@ -93,7 +93,9 @@ pub fn is_simple(corners: [Point]) -> Bool {
     end = edge_end(corners, edge)
     for other, corner in corners {
       if corner != start and corner != end and is_between(start, end, corner) { return false }
-      if other < edge and cross(start, end, corner, edge_end(corners, other)) { return false }
+      if other < edge and segments_cross(start, end, corner, edge_end(corners, other)) {
+        return false
+      }
     }
   }
 
@@ -131,6 +133,6 @@ pub fn is_between(start: Point, end: Point, point: Point) -> Bool {
 }
 
 // Whether the segment from a to b and the one from c to d pass through each other.
-fn cross(a: Point, b: Point, c: Point, d: Point) -> Bool {
+fn segments_cross(a: Point, b: Point, c: Point, d: Point) -> Bool {
   side(a, b, c) * side(a, b, d) < 0 and side(c, d, a) * side(c, d, b) < 0
 }

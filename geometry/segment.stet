@@ -26,8 +26,8 @@ pub fn Mark.new(take point: Point, anchor: Point) -> Mark {
   if error.is_finite() { Mark { point, x, y, error } } else { Mark { point, x: 0, y: 0, error } }
 }
 
-// Returns a polygon's edges, in order.
-pub fn edges_of(corners: [Point], anchor: Point) -> List<Segment> {
+// Returns a polygon's edges in the order of its corners, with their ends marked from this anchor.
+pub fn marked_edges(corners: [Point], anchor: Point) -> List<Segment> {
   marks = corners.map(corner => Mark.new(corner, anchor))
   List.filled_by(marks.size, i => Segment { start: marks[i], end: marks[(i + 1) % marks.size] })
 }

@@ -1,9 +1,9 @@
 import ./grid { ell, outline }
-import ./segment { edges_of }
+import ./segment { marked_edges }
 
 fn split_by_ell(start: (Int, Int), end: (Int, Int)) -> List<Span> {
-  edges = edges_of(ell(), Point.zero())
-  split(edges_of(outline([start, end]), Point.zero())[0], edges.map(edge => edge))
+  edges = marked_edges(ell(), Point.zero())
+  split(marked_edges(outline([start, end]), Point.zero())[0], edges.map(edge => edge))
 }
 
 // Gives each span's sides, and how many twelfths of the way along it ends.

@@ -73,7 +73,8 @@ spec fn ends_of(ids: [List<Size>], edge: Edge) -> (Int, Int)? {
   (min(start, end), max(start, end))
 }
 
-spec fn comes_before(a: Edge, b: Edge) -> Bool {
+// The order in which `match_ends` goes through the edges.
+spec fn is_visited_before(a: Edge, b: Edge) -> Bool {
   a.polygon < b.polygon or (a.polygon == b.polygon and a.corner < b.corner)
 }
 
@@ -87,9 +88,11 @@ spec fn is_matched_before(
   (every (a, b) in pairs {
     a != b and ends_of(ids, a) is not none and ends_of(ids, a) == ends_of(ids, b)
   })
-    and (every ends, edge in unmatched { comes_before(edge, next) and ends_of(ids, edge) == ends })
+    and (every ends, edge in unmatched {
+      is_visited_before(edge, next) and ends_of(ids, edge) == ends
+    })
     and every edge: Edge {
-      if comes_before(edge, next) and ends_of(ids, edge) is some(ends) {
+      if is_visited_before(edge, next) and ends_of(ids, edge) is some(ends) {
         is_paired(pairs, edge) or unmatched.get(ends) == edge
       }
     }

@@ -1,6 +1,7 @@
 // The part of the plane that a caller wants to see.
 
 import ../exact/point { Point }
+import ./contact as contacts { Contact }
 import ./polygon
 
 // An upright rectangle, which includes its sides. It may be as thin as a line or a point.
@@ -16,10 +17,6 @@ pub WindowError is Shown {
     }
   }
 }
-
-// Where a polygon is in relation to a window. It's `surrounding` if it holds the whole window, and
-// its outline doesn't touch it.
-pub type Contact = apart | within | surrounding | partial
 
 // Makes the window with exactly these sides. The y axis points up.
 pub fn Window.new(left: F64, bottom: F64, right: F64, top: F64) -> Window fails WindowError {
@@ -47,6 +44,7 @@ pub fn Window.around(points: [Point]) -> Window {
   }
 }
 
+// Says where a polygon is in relation to the window. A single point in common counts as touching.
 pub fn contact(window: Window, corners: [Point]) -> Contact {
   zones = corners.map(corner => window.sides_passed(corner))
   if zones.all(zone => zone == 0) { return :within }

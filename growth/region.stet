@@ -1,7 +1,8 @@
 // The part of the pattern that a search is after.
 
 import ../exact/point { Point }
-import ../geometry/window as windows { Contact, Window }
+import ../geometry/contact as contacts { Contact }
+import ../geometry/window as windows { Window }
 import ../rooms/laying { Laying }
 import ../rooms/room as rooms { Room }
 import ./address { Address }

@@ -32,7 +32,7 @@ pub fn Cutter.new(room: Room) -> Cutter { Cutter { room, reciprocals: Map() } }
 // way. The share is of the whole tile.
 pub fn Cutter.cut(edit self, corners: [Point], tile: [Point]) -> Kept {
   room = @room
-  edges = room.edges_of(corners)
+  edges = room.anticlockwise_edges(corners)
   walls = room.walls.near(edges)
   var stretches = List<Stretch>()
   for edge in edges {

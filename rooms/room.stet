@@ -2,10 +2,10 @@
 
 import ../exact/point { Point }
 import ../geometry/boundary { Boundary }
+import ../geometry/contact as contacts { Contact }
 import ../geometry/polygon
 import ../geometry/segment { Segment }
 import ../geometry/spans
-import ../geometry/window { Contact }
 
 // An outline, with holes for columns and pipes. However they were given, the outline goes
 // anticlockwise and the holes clockwise, so the floor is on the left of every wall.
@@ -79,7 +79,7 @@ fn Room.check_holes(self) fails RoomError {
 
 // Says whether all, some or none of a simple polygon's area is in the room.
 pub fn contact(room: Room, corners: [Point]) -> Contact {
-  edges = room.edges_of(corners)
+  edges = room.anticlockwise_edges(corners)
   walls = room.walls.near(edges)
   outline: List<read Segment> = edges.map(edge => edge)
   if walls.any(wall => spans.split(wall, outline).any(span => span.is_inside())) { return :partial }
@@ -94,7 +94,7 @@ pub fn has_part_of(room: Room, start: Point, end: Point) -> Bool {
 }
 
 // Returns a simple polygon's edges, anticlockwise, in a form that can be compared with the walls.
-internal fn Room.edges_of(self, corners: [Point]) -> List<Segment> {
+internal fn Room.anticlockwise_edges(self, corners: [Point]) -> List<Segment> {
   if polygon.signed_area(corners).x_sign() > 0 { return @walls.edges_of(corners) }
   @walls.edges_of(corners.reversed())
 }
