@@ -28,6 +28,16 @@ pub fn Point.x_sign(self) -> Int { @sign(:x) }
 // Returns the exact sign of the y coordinate: -1, 0 or 1.
 pub fn Point.y_sign(self) -> Int { @sign(:y) }
 
+// Returns the point (0, 2y), exactly. A point is kept as steps, and has no y to read off. But its
+// mirror image has the same x and the opposite y, so subtracting that leaves only y, twice over.
+pub fn doubled_y(point: Point) -> Point { point.minus(point.mirrored()) }
+
+// Returns exactly `y / over`, as a point on the x axis. Multiplying by (0, -1) turns it onto that
+// axis.
+pub fn exact_y(point: Point, over: Positive = 1) -> Point {
+  doubled_y(point).times(Point.at(0, -1, over: 2 * over))
+}
+
 fn on_x_axis(x: F64) -> Point? {
   (fraction, exponent) = x.frexp()
   digits = try Integer.from_float(fraction * F64(1 << 53))

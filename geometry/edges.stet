@@ -2,7 +2,7 @@
 
 part twins
 
-import ../exact/point { Point }
+import ../exact/point { Point, doubled_y }
 import ./polygon
 
 // The edge that starts at this corner of this polygon.
@@ -42,7 +42,7 @@ type Lines {
 fn Lines.add(edit self, edge: Edge, start: Point, end: Point) {
   leveler = @leveler(end.minus(start))
   (from, to) = (start.times(leveler), end.times(leveler))
-  line = (leveler, from.minus(from.mirrored()))
+  line = (leveler, doubled_y(from))
   leveled = if is_left_of(from, to) {
     LevelEdge { edge, left: from, right: to }
   } else {

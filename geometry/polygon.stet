@@ -1,6 +1,6 @@
 // Exact questions about polygons, which are lists of corners in either direction.
 
-import ../exact/point { Point, sum_of }
+import ../exact/point { Point, exact_y, sum_of }
 
 // Returns the corner at the far end of the edge that starts at corner `edge`.
 pub fn edge_end(corners: [Point], edge: Size) -> read Point { corners[(edge + 1) % corners.size] }
@@ -20,8 +20,7 @@ pub fn comes_before(a: Point, b: Point) -> Bool {
 // Returns the area of the parallelogram that two vectors make, as a point on the x axis. It's
 // negative if the second points to the right of the first.
 pub fn cross_product(first: Point, second: Point) -> Point {
-  product = first.mirrored().times(second)
-  product.minus(product.mirrored()).times(Point.at(0, -1, over: 2))
+  exact_y(first.mirrored().times(second))
 }
 
 // Returns the area as a point on the x axis. It's negative if the corners go clockwise.
@@ -29,7 +28,7 @@ pub fn signed_area(corners: [Point]) -> Point {
   sum = sum_of(List.filled_by(corners.size, i => corners[i].mirrored().times(edge_end(corners, i))))
 
   // By the shoelace formula, the area is half of the sum's y coordinate.
-  sum.minus(sum.mirrored()).times(Point.at(0, -1, over: 4))
+  exact_y(sum, over: 2)
 }
 
 pub fn area(corners: [Point]) -> Point {

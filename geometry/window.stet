@@ -1,6 +1,6 @@
 // The part of the plane that a caller wants to see.
 
-import ../exact/point { Point }
+import ../exact/point { Point, doubled_y }
 import ./contact as contacts { Contact }
 import ./polygon
 
@@ -39,8 +39,8 @@ pub fn Window.around(points: [Point]) -> Window {
   }
 
   Window {
-    lower_left: combine(points[left], points[bottom]),
-    upper_right: combine(points[right], points[top]),
+    lower_left: level_with(points[left], points[bottom]),
+    upper_right: level_with(points[right], points[top]),
   }
 }
 
@@ -73,7 +73,12 @@ fn Window.sides_passed(self, point: Point) -> u8 {
 // A line that meets the window meets one of its diagonals.
 fn Window.meets_line(self, start: Point, end: Point) -> Bool {
   separates(start, end, @lower_left, @upper_right)
-    or separates(start, end, combine(@lower_left, @upper_right), combine(@upper_right, @lower_left))
+    or separates(
+      start,
+      end,
+      level_with(@lower_left, @upper_right),
+      level_with(@upper_right, @lower_left),
+    )
 }
 
 // Whether the line from `start` to `end` passes between two points, or through one.
@@ -81,7 +86,7 @@ fn separates(start: Point, end: Point, first: Point, second: Point) -> Bool {
   polygon.side(start, end, first) * polygon.side(start, end, second) <= 0
 }
 
-// Returns the point that has one point's x and another's y.
-fn combine(for_x: Point, for_y: Point) -> Point {
-  for_x.plus(for_y).plus(for_x.minus(for_y).mirrored()).scaled(1, 2)
+// Moves the point straight up or down, until it has the other's y.
+fn level_with(point: Point, other: Point) -> Point {
+  point.plus(doubled_y(other.minus(point)).scaled(1, 2))
 }
