@@ -8,8 +8,15 @@ type Axis = x | y
 // A coordinate times the point's denominator is within `error` of `value`.
 data Estimate { value: F64, error: F64 }
 
-// An estimate is returned as a coordinate if it's right to this part of its size.
-const relative_error = 1.0e-11
+// `x()` and `y()` are off by at most this part of their size.
+pub const coordinate_error = 1.0e-11
+
+// A refined coordinate is right to this many bits, which is a few more than a float holds.
+const right_bits = 60
+
+// A try at refining works with this many bits more than that, since a small coordinate starts with
+// zeros. So the first try is usually enough, down to about 2^-36. This only affects the speed.
+const spare_bits = 36
 
 // Returns the point with exactly these coordinates, or none if one is infinite or NaN.
 pub fn Point.from_floats(x: F64, y: F64) -> Point? {
@@ -57,7 +64,7 @@ fn Point.sign(self, axis: Axis) -> Int {
 fn Point.coordinate(self, axis: Axis) -> F64 {
   estimate = @estimate(axis)
   denominator = to_float(@denominator)
-  if estimate.value.abs() * relative_error > estimate.error and denominator.is_finite() {
+  if estimate.value.abs() * coordinate_error > estimate.error and denominator.is_finite() {
     return estimate.value / denominator
   }
 
@@ -98,8 +105,8 @@ fn Point.estimate(self, axis: Axis) -> Estimate {
   Estimate { value, error: weight * F64(64 + @steps.size) * F64.epsilon() }
 }
 
-// Returns a coordinate times the denominator times 2^bits, right to 60 bits, along with `bits`.
-// The coordinate mustn't be zero, or no precision would be enough.
+// Returns a coordinate times the denominator times 2^bits, right to `right_bits`, along with
+// `bits`. The coordinate mustn't be zero, or no precision would be enough.
 fn Point.refined(self, axis: Axis) -> (Integer, Size) {
   angles = @steps.map(step => @angle_to(step, axis))
   lengths = @steps.map(step => step.length.to_big())
@@ -108,15 +115,16 @@ fn Point.refined(self, axis: Axis) -> (Integer, Size) {
 
   // A coordinate that isn't tiny takes few bits, since long lengths mostly come with a long
   // denominator. A tiny one seldom takes more than `ample`, so the doubling makes a stop there.
-  ample = error.magnitude.bit_length() + 96
-  var bits = max(ample - @denominator.to_big().magnitude.bit_length(), 96)
+  least = right_bits + spare_bits
+  ample = error.magnitude.bit_length() + least
+  var bits = max(ample - @denominator.to_big().magnitude.bit_length(), least)
   loop {
     var value = Integer.from_int(0)
     for i, factor in cosine.cosines(angles, 4 * @headings, bits) {
       value = value.add(lengths[i].mul(factor))
     }
 
-    if value.abs().compare(error.shl(60)) > 0 { return (value, bits) }
+    if value.abs().compare(error.shl(right_bits)) > 0 { return (value, bits) }
     bits = if bits < ample { min(2 * bits, ample) } else { 2 * bits }
   }
 }

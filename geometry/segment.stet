@@ -1,7 +1,7 @@
 // Segments whose ends carry floats as well as exact points. The floats settle the questions that
 // aren't close, which is most of them, and never change an answer.
 
-import ../exact/point { Point }
+import ../exact/point { Point, coordinate_error }
 import ./polygon
 
 // A point, which is within `error` of (x, y) as it's seen from an anchor. Measuring from nearby
@@ -13,8 +13,8 @@ pub data Segment { start: Mark, end: Mark }
 // An upright rectangle that's sure to hold some marks.
 pub data Bounds { left: F64, bottom: F64, right: F64, top: F64 }
 
-// This is ten times the error of a point's coordinates, which leaves room for rounding.
-const relative_error = 1.0e-10
+// The factor leaves room for rounding in the sums that a mark's floats go into.
+const relative_error = 10.0 * coordinate_error
 
 // The square of this is more than a product can lose by being too small for a float.
 const least_error = 1.0e-150
