@@ -71,12 +71,6 @@ pub fn Whole.times(self, other: Whole) -> Whole {
   Whole.from_big(@to_big().mul(other.to_big()))
 }
 
-pub fn Whole.negated(self) -> Whole {
-  claim result.value() == -@value()
-
-  Whole.small(0).minus(self)
-}
-
 // Divides, and rounds down.
 pub fn Whole.over(self, divisor: Whole) -> Whole {
   require not divisor.is_zero()

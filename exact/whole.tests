@@ -3,7 +3,7 @@ test "a number that outgrows an Int comes back to the same form" {
   beyond = top.plus(:small(1))
   expect "{beyond}" == "9223372036854775808"
   expect beyond.minus(:small(1)) == top
-  expect beyond.negated() == :small(Int.min_value())
+  expect Whole.small(0).minus(beyond) == :small(Int.min_value())
   expect beyond.times(beyond).over(beyond) == beyond
   expect Whole.small(Int.min_value()).gcd(:small(0)) == beyond
 }
