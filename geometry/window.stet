@@ -72,13 +72,10 @@ fn Window.sides_passed(self, point: Point) -> u8 {
 
 // A line that meets the window meets one of its diagonals.
 fn Window.meets_line(self, start: Point, end: Point) -> Bool {
-  separates(start, end, @lower_left, @upper_right)
-    or separates(
-      start,
-      end,
-      level_with(@lower_left, @upper_right),
-      level_with(@upper_right, @lower_left),
-    )
+  if separates(start, end, @lower_left, @upper_right) { return true }
+  upper_left = level_with(@lower_left, @upper_right)
+  lower_right = level_with(@upper_right, @lower_left)
+  separates(start, end, upper_left, lower_right)
 }
 
 // Whether the line from `start` to `end` passes between two points, or through one.
